@@ -1,0 +1,16 @@
+# Notes
+
+## Open questions about the spec
+- **How is a pit drawn?** The spec only says "special edges". Here each mark says which of its sides
+  is inside the pit, and each edge carries its pit's number, so that pits can cut one another.
+- **Is a letter in two separate patches one deposit?** Here it is, since a pit splits a layer in two.
+- **What if the drawing contradicts itself?** Here it's refused, and the contacts at fault are named.
+
+## Rules that must always hold
+1. A deposit that lies on another is later than it.
+2. A pit is later than everything it cuts, and earlier than its fill.
+3. Deposits that only sit side by side get no order from that contact.
+4. The sequence holds all the order that the contacts show and no more, with no redundant link.
+5. No deposit's earliest date precedes that of a find within it, or of a deposit known to be older.
+6. Every date comes from a real find, in that deposit or an older one.
+7. A drawing that contradicts itself, or a find that can't be placed, is refused and never guessed at.
