@@ -1,0 +1,3 @@
+# Trench Wall Layer Reader
+
+Reads a character drawing of an excavation wall, and prints the order of its layers.

@@ -1,0 +1,85 @@
+// Reads the text of a wall's drawing into a grid of cells.
+import unicode
+
+pub type Cell = blank | soil(Char)
+
+// A position in the drawing's file, counted from 1 as an editor shows it.
+pub data Place { line: Int, column: Int }
+
+Place is Shown {
+  fn text(self) -> Text { "line {@line}, column {@column}" }
+}
+
+// Rows may differ in length. `line` is kept because comments take up lines but aren't rows.
+pub data Row { line: Int, cells: List<Cell> }
+
+pub data Drawing { rows: List<Row> }
+
+pub type DrawingError = unknown_character(Place, Char) | no_deposits
+
+pub fn DrawingError.message(self) -> Text {
+  match self {
+    :unknown_character(place, character) => "{place}: {complaint_about(character)}"
+    :no_deposits => "the drawing has no deposits"
+  }
+}
+
+fn complaint_about(character: Char) -> Text {
+  match character {
+    '\t' => "a tab has no fixed width, so use spaces"
+    '!'..='~' => "'{character}' has no meaning in a drawing"
+    else => "U+{Int(character).hex(4).upper_ascii()} isn't a letter that's one column wide"
+  }
+}
+
+// A wide letter would make the columns that the drafter sees differ from those that are read.
+fn is_deposit_letter(character: Char) -> Bool {
+  unicode.is_letter(character) and unicode.char_width(character) == 1
+}
+
+fn cell_for(character: Char) -> Cell? {
+  match character {
+    ' ' | '.' => :blank
+    _ if is_deposit_letter(character) => :soil(character)
+    else => none
+  }
+}
+
+// The space is required so that a row with stones drawn as ## is refused, and not skipped.
+fn is_comment(text: Str) -> Bool { text == "#" or text.starts_with("# ") }
+
+fn read_row(line: Int, text: Str) -> Row {
+  var cells = List<Cell>()
+  for character in text.chars {
+    place = Place { line, column: cells.size + 1 }
+    cell = cell_for(character) else fail DrawingError.unknown_character(place, character)
+    cells.push(cell)
+  }
+
+  Row { line, cells }
+}
+
+pub fn Drawing.read(text: Str) -> Drawing {
+  var rows = List<Row>()
+  for index, line_text in text.trim_prefix("\u{feff}").lines() {
+    if not is_comment(line_text) { rows.push(read_row(index + 1, line_text)) }
+  }
+
+  if not rows.any(row => row.cells.any(cell => cell is :soil(_))) { fail DrawingError.no_deposits }
+  Drawing { rows }
+}
+
+// Everything outside the drawing is blank.
+pub fn Drawing.at(self, row: Int, column: Int) -> Cell {
+  if 0 <= row < @rows.size and 0 <= column < @rows[row].cells.size {
+    @rows[row].cells[column]
+  } else {
+    :blank
+  }
+}
+
+pub fn Drawing.place(self, row: Size, column: Size) -> Place {
+  require row < @rows.size
+
+  Place { line: @rows[row].line, column: column + 1 }
+}

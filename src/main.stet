@@ -1,0 +1,56 @@
+// The command: it reads the files, and prints the report or says why there's none.
+import cli
+import io
+import system
+import ./contacts { Contacts }
+import ./drawing { Drawing }
+
+// Reads a drawing of a trench wall, and prints the order of its layers.
+data Options {
+  wall: cli.FileOrDash,  // the drawing, or - for standard input
+}
+
+Options is cli.Cli { wall as "WALL" }
+
+// Why a run stopped, in words for the user.
+data Failure { exit_code: u8, message: Text }
+
+const bad_input_code: u8 = 1
+const read_failed_code: u8 = 2
+const write_failed_code: u8 = 3
+
+fn bad_input(file_name: Str, message: Str) -> Failure {
+  Failure { exit_code: bad_input_code, message: "{file_name}: {message}" }
+}
+
+fn read_text(path: Path?, file_name: Str) -> Text {
+  bytes = io.reader_or_stdin(path).read_all() catch e {
+    fail Failure { exit_code: read_failed_code, message: "{e.unquoted()}" }
+  }
+
+  bytes.into_text() else fail bad_input(file_name, "the file isn't UTF-8 text")
+}
+
+fn read_wall(file: cli.FileOrDash) -> Contacts {
+  name = if file.file() is none { "standard input" } else { file.text() }
+  text = read_text(file.path(), name)
+  wall = Drawing.read(text) catch e { fail bad_input(name, e.message()) }
+  Contacts.of(wall)
+}
+
+fn run(options: Options) {
+  links = read_wall(options.wall).links.keys()
+  output = links.map(link => "{link.later.label()} is later than {link.older.label()}\n").join("")
+  io.with_stdout(print => print(output)) catch e {
+    fail Failure { exit_code: write_failed_code, message: "the output is incomplete: {e.text()}" }
+  }
+}
+
+fn main() -> u8 {
+  options = cli.read<Options>("trench") catch e { return cli.report(e) }
+  run(options) catch failure {
+    return io.report(failure.exit_code, "trench: {system.unquoted_line(failure.message)}")
+  }
+
+  0
+}

@@ -1,0 +1,31 @@
+// These tests run the real main on a simulated machine.
+import server/scenarios { CommandResult, run_command, write_file }
+
+fn with_wall(wall: Str, scene: fn()) {
+  scenarios.run(main, autostart: false, files: [("wall", "{wall}")], scene)
+}
+
+fn refused(exit_code: u8, message: Str) -> CommandResult {
+  CommandResult { exit_code, stderr: "trench: {message}\n" }
+}
+
+test "reads a wall from a file or from standard input" with scenarios {
+  with_wall("AA\nBC\n", () => {
+    expected = CommandResult { stdout: "A is later than B\nA is later than C\n" }
+    expect run_command("wall") == expected
+    expect run_command("-", input: "AA\nBC\n") == expected
+  })
+}
+
+test "a wall that can't be read is refused" with scenarios {
+  with_wall("A?", () => {
+    expect run_command("wall")
+      == refused(1, "wall: line 1, column 2: '?' has no meaning in a drawing")
+    expect run_command("-") == refused(1, "standard input: the drawing has no deposits")
+    expect run_command("lost") == refused(2, "lost: no such file or folder")
+    expect run_command("").exit_code == 2
+
+    write_file("latin1", [0xe4])
+    expect run_command("latin1") == refused(1, "latin1: the file isn't UTF-8 text")
+  })
+}
