@@ -4,6 +4,8 @@ import io
 import system
 import ./contacts { Contacts }
 import ./drawing { Drawing }
+import ./report
+import ./sequence { Sequence }
 
 // Reads a drawing of a trench wall, and prints the order of its layers.
 data Options {
@@ -31,16 +33,15 @@ fn read_text(path: Path?, file_name: Str) -> Text {
   bytes.into_text() else fail bad_input(file_name, "the file isn't UTF-8 text")
 }
 
-fn read_wall(file: cli.FileOrDash) -> Contacts {
+fn read_wall(file: cli.FileOrDash) -> Sequence {
   name = if file.file() is none { "standard input" } else { file.text() }
   text = read_text(file.path(), name)
   wall = Drawing.read(text) catch e { fail bad_input(name, e.message()) }
-  Contacts.of(wall)
+  Sequence.of(Contacts.of(wall)) catch e { fail bad_input(name, e.message()) }
 }
 
 fn run(options: Options) {
-  links = read_wall(options.wall).links.keys()
-  output = links.map(link => "{link.later.label()} is later than {link.older.label()}\n").join("")
+  output = report.sequence_table(read_wall(options.wall))
   io.with_stdout(print => print(output)) catch e {
     fail Failure { exit_code: write_failed_code, message: "the output is incomplete: {e.text()}" }
   }

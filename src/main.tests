@@ -11,7 +11,7 @@ fn refused(exit_code: u8, message: Str) -> CommandResult {
 
 test "reads a wall from a file or from standard input" with scenarios {
   with_wall("AA\nBC\n", () => {
-    expected = CommandResult { stdout: "A is later than B\nA is later than C\n" }
+    expected = CommandResult { stdout: "Unit  Directly after\nA     B, C\nB     -\nC     -\n" }
     expect run_command("wall") == expected
     expect run_command("-", input: "AA\nBC\n") == expected
   })
@@ -27,5 +27,24 @@ test "a wall that can't be read is refused" with scenarios {
 
     write_file("latin1", [0xe4])
     expect run_command("latin1") == refused(1, "latin1: the file isn't UTF-8 text")
+  })
+}
+
+test "a link that others imply isn't printed" with scenarios {
+  with_wall("AAA\nBAA\nCCC\n", () => {
+    expect run_command("wall").stdout == "Unit  Directly after\nA     B\nB     C\nC     -\n"
+  })
+}
+
+test "a contradiction is refused, with the place of each contact in it" with scenarios {
+  with_wall("AA\nBB\n.C\n.A\n", () => {
+    steps = [
+      "C is later than A at line 3, column 2",
+      "A is later than B at line 1, column 1",
+      "B is later than C at line 2, column 2",
+    ]
+
+    expect run_command("wall")
+      == refused(1, "wall: these contacts contradict each other: {steps.join("; ")}")
   })
 }

@@ -3,4 +3,4 @@
 set -eu
 
 printf 'AA\nBB\n' | "$PROGRAM" - > out
-echo 'A is later than B' | diff - out
+printf 'Unit  Directly after\nA     B\nB     -\n' | diff - out
