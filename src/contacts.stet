@@ -22,7 +22,7 @@ type Direction = right | below
 
 fn unit_of(cell: Cell) -> Unit? {
   match cell {
-    :blank => none
+    :blank | :mark(_) | :digit(_) => none
     :soil(letter) => :deposit(letter)
   }
 }

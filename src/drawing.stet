@@ -1,7 +1,10 @@
 // Reads the text of a wall's drawing into a grid of cells.
 import unicode
 
-pub type Cell = blank | soil(Char)
+// A piece of a pit's edge.
+pub type Mark = left_wall | left_slope | floor | right_slope | right_wall
+
+pub type Cell = blank | soil(Char) | mark(Mark) | digit(Char)
 
 // A position in the drawing's file, counted from 1 as an editor shows it.
 pub data Place { line: Int, column: Int }
@@ -27,6 +30,7 @@ pub fn DrawingError.message(self) -> Text {
 fn complaint_about(character: Char) -> Text {
   match character {
     '\t' => "a tab has no fixed width, so use spaces"
+    '|' => "'|' doesn't say which side the pit is on, so use [ on its left and ] on its right"
     '!'..='~' => "'{character}' has no meaning in a drawing"
     else => "U+{Int(character).hex(4).upper_ascii()} isn't a letter that's one column wide"
   }
@@ -40,6 +44,12 @@ fn is_deposit_letter(character: Char) -> Bool {
 fn cell_for(character: Char) -> Cell? {
   match character {
     ' ' | '.' => :blank
+    '[' => :mark(:left_wall)
+    '\\' => :mark(:left_slope)
+    '_' => :mark(:floor)
+    '/' => :mark(:right_slope)
+    ']' => :mark(:right_wall)
+    '0'..='9' => :digit(character)
     _ if is_deposit_letter(character) => :soil(character)
     else => none
   }

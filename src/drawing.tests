@@ -21,6 +21,7 @@ expect Drawing.read("\u{feff}A\r\nB\r\n") == Drawing.read("A\nB")
 
 test refusal {
   "AA\nA?"      => "line 2, column 2: '?' has no meaning in a drawing"
+  "|"           => "line 1, column 1: '|' doesn't say which side the pit is on, so use [ on its left and ] on its right"
   "##AA"        => "line 1, column 1: '#' has no meaning in a drawing"
   "\tA"         => "line 1, column 1: a tab has no fixed width, so use spaces"
   "é土"         => "line 1, column 2: U+571F isn't a letter that's one column wide"

@@ -4,6 +4,7 @@ import io
 import system
 import ./contacts { Contacts }
 import ./drawing { Drawing }
+import ./edges { trace_edges }
 import ./report
 import ./sequence { Sequence }
 
@@ -37,6 +38,7 @@ fn read_wall(file: cli.FileOrDash) -> Sequence {
   name = if file.file() is none { "standard input" } else { file.text() }
   text = read_text(file.path(), name)
   wall = Drawing.read(text) catch e { fail bad_input(name, e.message()) }
+  _ = trace_edges(wall) catch e { fail bad_input(name, e.message()) }
   Sequence.of(Contacts.of(wall)) catch e { fail bad_input(name, e.message()) }
 }
 

@@ -1,0 +1,162 @@
+// Joins the edge marks of a drawing into lines, and finds which pit each line belongs to.
+//
+// A line runs down a pit's left side, along its floor and up its right side. Each has to carry one
+// pit's number, so a line that's broken, or that runs into another, is refused and not misread.
+import graph { UnionFind }
+import ./drawing { Cell, Drawing, Mark, Place }
+
+// A cell's row and column in the grid.
+pub type Spot = (Size, Size)
+
+pub data Edge { pit: Int, mark: Mark }
+
+pub type EdgeError =
+  | no_number(Place)
+  | two_numbers(Place, Int, Int)
+  | stray_number(Place)
+  | number_too_large(Place)
+
+pub fn EdgeError.message(self) -> Text {
+  match self {
+    :no_number(place) => "{place}: this edge isn't joined to a pit's number, as in \\_1_/ or [_1_]"
+    :two_numbers(place, first, second) => "{place}: pit {second} is on the same edge as pit {first}"
+    :stray_number(place) => "{place}: this number isn't on a pit's edge"
+    :number_too_large(place) => "{place}: this number is too large"
+  }
+}
+
+// `inward` is the step in columns that leads from this side into the pit.
+table Side | inward: Int {
+  left     | 1
+  right    | -1
+}
+
+fn side_of(cell: Cell) -> Side? {
+  match cell {
+    :mark(:left_wall) | :mark(:left_slope) => :left
+    :mark(:right_wall) | :mark(:right_slope) => :right
+    :mark(:floor) | :digit(_) | :soil(_) | :blank => none
+  }
+}
+
+fn is_floor(cell: Cell) -> Bool { cell is :mark(:floor) | :digit(_) }
+
+// Whether the line goes on from this cell to the one on its right.
+fn joins_right(wall: Drawing, y: Int, x: Int) -> Bool {
+  cell = wall.at(y, x)
+  next = wall.at(y, x + 1)
+  (is_floor(cell) or side_of(cell) == :left) and (is_floor(next) or side_of(next) == :right)
+}
+
+type Tracer {
+  wall: read Drawing,
+  ids: Map<(Int, Int), Size> = Map(),  // of each mark and digit, for `lines`
+  lines: UnionFind = UnionFind.new(),
+  numbers: List<(Spot, Int)> = [],  // each with the spot of its first digit
+  tags: Set<(Int, Int)> = Set(),    // the digits of the numbers that aren't part of a floor
+}
+
+fn Tracer.id(edit self, spot: (Int, Int)) -> Size { @ids.get_or_insert(spot, @ids.size) }
+
+fn Tracer.line_at(edit self, spot: (Int, Int)) -> Size { @lines.find(@id(spot)) }
+
+fn Tracer.join(edit self, first: (Int, Int), second: (Int, Int)) {
+  _ = @lines.union(@id(first), @id(second))
+}
+
+fn Tracer.read_number(edit self, y: Size, start: Size) {
+  var digits = "", end: Int = start
+  while @wall.at(y, end) is :digit(digit) {
+    digits.push_char(digit)
+    end += 1
+  }
+
+  number = digits.to_int() else fail EdgeError.number_too_large(@wall.place(y, start))
+  @numbers.push(((y, start), number))
+  if not joins_right(@wall, y, start - 1) and not joins_right(@wall, y, end - 1) {
+    for x in start..end { @tags.add((y, x)) }
+  }
+}
+
+fn Tracer.join_along_row(edit self, y: Size) {
+  for x in 0..@wall.rows[y].cells.size {
+    if joins_right(@wall, y, x) { @join((y, x), (y, x + 1)) }
+    if @wall.at(y, x) is :digit(_) and @wall.at(y, x - 1) is not :digit(_) { @read_number(y, x) }
+  }
+}
+
+// The column in the next row where this side goes on, leaving out those that are `taken`.
+fn Tracer.step_down(self, side: Side, y: Int, x: Int, taken: Set<Int>) -> Int? {
+  cell = @wall.at(y, x)
+  is_ledge = is_floor(cell) and not @tags.has((y, x))
+  if side_of(cell) != side and not is_ledge { return none }
+
+  goes_on_in_row = joins_right(@wall, y, min(x, x + side.inward))
+  if goes_on_in_row { return none }
+
+  for column in [x + side.inward, x, x - side.inward] {
+    if side_of(@wall.at(y + 1, column)) == side and not taken.has(column) { return column }
+
+    // A ledge only steps down diagonally inward.
+    if is_ledge { return none }
+  }
+
+  if @tags.has((y + 1, x)) { x } else { none }
+}
+
+// Where two lines meet, the inner one goes on: digging it removed the rest of the outer one. So
+// the marks choose in turn from the inside out.
+fn Tracer.join_to_next_row(edit self, side: Side, y: Size) {
+  width = @wall.rows[y].cells.size
+  var taken = Set<Int>()
+  for turn in 0..width {
+    x = if side == :left { width - 1 - turn } else { turn }
+    if @step_down(side, y, x, taken) is some(column) {
+      taken.add(column)
+      @join((y, x), (y + 1, column))
+    }
+  }
+}
+
+// The pit that each numbered line belongs to.
+fn Tracer.pits_by_line(edit self) -> Map<Size, Int> {
+  var pits = Map<Size, Int>()
+  for ((y, x), number) in copy @numbers {
+    pit = pits.get_or_insert(@line_at((y, x)), number)
+    if pit != number { fail EdgeError.two_numbers(@wall.place(y, x), pit, number) }
+  }
+
+  pits
+}
+
+// Returns each cell of an edge. A number in a floor counts as floor, and any other is left out.
+pub fn trace_edges(wall: Drawing) -> Map<Spot, Edge> {
+  var tracer = Tracer { wall }
+  for y in 0..wall.rows.size { tracer.join_along_row(y) }
+  for y in 0..wall.rows.size {
+    for side in Side.all { tracer.join_to_next_row(side, y) }
+  }
+
+  pits = tracer.pits_by_line()
+  var edges = Map<Spot, Edge>(), drawn_lines = Set<Size>()
+  for y, row in wall.rows {
+    for x, cell in row.cells {
+      mark = match cell {
+        :mark(drawn) => drawn
+        :digit(_) if not tracer.tags.has((y, x)) => Mark.floor
+        else => continue
+      }
+
+      line = tracer.line_at((y, x))
+      pit = pits.get(line) else fail EdgeError.no_number(wall.place(y, x))
+      edges[(y, x)] = Edge { pit, mark }
+      drawn_lines.add(line)
+    }
+  }
+
+  for ((y, x), _) in copy tracer.numbers {
+    if not drawn_lines.has(tracer.line_at((y, x))) { fail EdgeError.stray_number(wall.place(y, x)) }
+  }
+
+  edges
+}

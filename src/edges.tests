@@ -1,0 +1,45 @@
+// Redraws the rows with each cell of an edge shown as its pit's number, and the rest as dots.
+fn traced(rows: [Str]) -> List<Text> {
+  wall = Drawing.read("{rows.join("\n")}\nZ")
+  edges = trace_edges(wall)
+  List.filled_by(rows.size, y => {
+    List.filled_by(rows[y].size, x => edges.get((y, x)).map(edge => "{edge.pit}") else ".").join("")
+  })
+}
+
+fn refusal(rows: [Str]) -> Text {
+  _ = traced(rows) catch EdgeError(e) { return e.message() }
+  "accepted"
+}
+
+test "sides may slope, step in by a ledge or bulge out" {
+  expect traced([`\   /`, ` \1/ `]) == ["1...1", ".111."]
+  expect traced([`\_     _/`, `  [_1_]  `]) == ["11.....11", "..11111.."]
+  expect traced([` [ ] `, `[   ]`, `[_1_]`]) == [".1.1.", "1...1", "11111"]
+}
+
+test "a floor may have a hump" {
+  expect traced([`[   _   ]`, `[_1/ \__]`]) == ["1...1...1", "1111.1111"]
+}
+
+test "pits that touch at the rim stay apart" { expect traced([`\1/\2/[3][4]`]) == ["111222333444"] }
+
+test "where two edges meet, the inner one goes on" {
+  expect traced([`[  [ ]  ]`, `[_1[ ]1_]`, `   \2/   `]) == ["1..2.2..1", "1112.2111", "...222..."]
+  expect traced([`[[ ]]`, `[[2]]`, `[_1_]`]) == ["12.21", "12221", "11111"]
+}
+
+test "a side with no floor takes the number below it" {
+  expect traced([`[   ]`, `12  12`]) == ["12...12", "......"]
+  expect traced([`\  `, ` \ `, ` 7 `]) == ["7..", ".7.", "..."]
+}
+
+test refusal {
+  [`\_/`]                   => `line 1, column 1: this edge isn't joined to a pit's number, as in \_1_/ or [_1_]`
+  [`\1_ _/`]                => `line 1, column 5: this edge isn't joined to a pit's number, as in \_1_/ or [_1_]`
+  [`/ \`, `\1/`]            => `line 1, column 1: this edge isn't joined to a pit's number, as in \_1_/ or [_1_]`
+  [`\1_2/`]                 => "line 1, column 4: pit 2 is on the same edge as pit 1"
+  [`\1_01/`]                => "accepted"
+  [`A12A`]                  => "line 1, column 2: this number isn't on a pit's edge"
+  [`[9223372036854775808]`] => "line 1, column 2: this number is too large"
+}
