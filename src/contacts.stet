@@ -1,12 +1,14 @@
 // Finds the contacts in a drawing that put one unit after another.
-import ./drawing { Cell, Drawing, Place }
+import ./drawing { Drawing, Mark, Place, Side }
+import ./edges { Edge, Spot, trace_edges }
 
-// Something that has a place in the sequence.
-pub type Unit = deposit(Char)
+// Something that has a place in the sequence. A pit is the act of digging, apart from its fill.
+pub type Unit = deposit(Char) | pit(Int)
 
 pub fn Unit.label(self) -> Text {
   match self {
     :deposit(letter) => "{letter}"
+    :pit(number) => "pit {number}"
   }
 }
 
@@ -17,36 +19,137 @@ pub data Contacts {
   links: Map<Link, Place> = Map(),  // each with the first place that shows it
 }
 
-// Where a cell's neighbor is.
-type Direction = right | below
+// What a cell shows, once the edges are traced.
+type Feature = soil(Char) | edge(Edge)
 
-fn unit_of(cell: Cell) -> Unit? {
-  match cell {
-    :blank | :mark(_) | :digit(_) => none
+fn Feature.unit(self) -> Unit {
+  match self {
     :soil(letter) => :deposit(letter)
+    :edge(edge) => :pit(edge.pit)
+  }
+}
+
+// Where a cell's neighbor is.
+type Direction = left | right | above | below
+
+table opposite(direction: Direction) -> Direction {
+  :left  => :right
+  :right => :left
+  :above => :below
+  :below => :above
+}
+
+// How a neighbor's age compares with a cell's own.
+type Age = later | older | unknown
+
+// What's inside a pit is later than it, and what's outside was cut by it. A wall may overhang, so
+// it says nothing about what's above or below it.
+table age_beside_edge(mark: Mark, direction: Direction) -> Age {
+  :left_wall or :left_slope             | :right => :later
+  :left_wall or :left_slope             | :left  => :older
+  :right_wall or :right_slope           | :left  => :later
+  :right_wall or :right_slope           | :right => :older
+  :left_slope or :floor or :right_slope | :above => :later
+  :left_slope or :floor or :right_slope | :below => :older
+  _                                     | _      => :unknown
+}
+
+table age_beside_soil(direction: Direction) -> Age {
+  :above          => :later
+  :below          => :older
+  :left or :right => :unknown
+}
+
+table inverse(age: Age) -> Age {
+  :later   => :older
+  :older   => :later
+  :unknown => :unknown
+}
+
+fn age_of_neighbor(feature: Feature, neighbor: Feature, direction: Direction) -> Age {
+  match (feature, neighbor) {
+    (:soil(_), :soil(_)) => age_beside_soil(direction)
+    (:edge(edge), :soil(_)) => age_beside_edge(edge.mark, direction)
+    (:soil(_), :edge(edge)) => inverse(age_beside_edge(edge.mark, opposite(direction)))
+    (:edge(edge), :edge(other)) => {
+      // Pits that are back to back each have the other outside, which shows nothing.
+      age = age_beside_edge(edge.mark, direction)
+      if age == inverse(age_beside_edge(other.mark, opposite(direction))) { age } else { :unknown }
+    }
   }
 }
 
 // The order, if any, that's shown by two cells that touch.
-fn link_between(cell: Cell, neighbor: Cell, direction: Direction) -> Link? {
-  own = try unit_of(cell)
-  other = try unit_of(neighbor)
-  if own == other or direction == :right { return none }
-  Link { later: own, older: other }
+fn link_between(feature: Feature, neighbor: Feature, direction: Direction) -> Link? {
+  if feature.unit() == neighbor.unit() { return none }
+  match age_of_neighbor(feature, neighbor, direction) {
+    :later => Link { later: neighbor.unit(), older: feature.unit() }
+    :older => Link { later: feature.unit(), older: neighbor.unit() }
+    :unknown => none
+  }
 }
 
-fn Contacts.note(edit self, link: Link?, place: Place) {
-  if link is some(found) and not @links.has(found) { @links[found] = place }
+fn features_in_row(wall: Drawing, edges: Map<Spot, Edge>, y: Size) -> List<Feature?> {
+  row = wall.rows.get(y) else return []
+  List.filled_by(row.cells.size, x => match row.cells[x] {
+    :soil(letter) => some(Feature.soil(letter))
+    :mark(_) | :digit(_) => edges.get((y, x)).map(edge => Feature.edge(edge))
+    :blank => none
+  })
+}
+
+fn Contacts.note(edit self, link: Link, place: Place) {
+  if not @links.has(link) { @links[link] = place }
+}
+
+fn Contacts.note_touching(edit self, line: Int, row: [Feature?], row_below: [Feature?]) {
+  for x, cell in row {
+    feature = cell else continue
+    place = Place { line, column: x + 1 }
+    @units.add(feature.unit())
+    if row.get(x + 1) is some(some(next)) and link_between(feature, next, :right) is some(link) {
+      @note(link, place)
+    }
+
+    if row_below.get(x) is some(some(next)) and link_between(feature, next, :below) is some(link) {
+      @note(link, place)
+    }
+  }
+}
+
+// All that's between a pit's two sides is later than it, even what doesn't touch the edge or rest
+// on other fill, as where the floor wasn't reached.
+fn Contacts.note_enclosed(edit self, line: Int, row: [Feature?]) {
+  var passed = List<(Unit, Place)>()
+  var open_pits = List<(Int, Size)>()  // each with how much of `passed` is outside it
+  for x, cell in row {
+    feature = cell else continue
+    if feature is :edge(edge) and edge.mark.side() == Side.left {
+      open_pits.push((edge.pit, passed.size))
+    } else if feature is :edge(edge) and edge.mark.side() == Side.right {
+      if open_pits.find_last_where(open => open.0 == edge.pit) is some(depth) {
+        // From here on the pit stands for its contents, since they're later than it.
+        for (unit, place) in passed.split_off(open_pits[depth].1) {
+          if unit != feature.unit() { @note(Link { later: unit, older: feature.unit() }, place) }
+        }
+
+        open_pits.truncate(depth)
+      }
+    }
+
+    passed.push((feature.unit(), Place { line, column: x + 1 }))
+  }
 }
 
 pub fn Contacts.of(wall: Drawing) -> Contacts {
+  edges = trace_edges(wall)
   var contacts = Contacts {}
+  var features = features_in_row(wall, edges, 0)
   for y, row in wall.rows {
-    for x, cell in row.cells {
-      if unit_of(cell) is some(unit) { contacts.units.add(unit) }
-      contacts.note(link_between(cell, wall.at(y, x + 1), :right), wall.place(y, x))
-      contacts.note(link_between(cell, wall.at(y + 1, x), :below), wall.place(y, x))
-    }
+    features_below = features_in_row(wall, edges, y + 1)
+    contacts.note_touching(row.line, features, features_below)
+    contacts.note_enclosed(row.line, features)
+    features = features_below
   }
 
   contacts

@@ -17,3 +17,37 @@ test "a link keeps the first place that shows it" {
   expect contacts.links.values() == [Place { line: 2, column: 2 }]
   expect contacts.units.keys() == [:deposit('A'), :deposit('B')]
 }
+
+fn links_in_rows(rows: [Str]) -> Text { links_in(rows.join("\n")) }
+
+test "a pit is later than what it cuts, and earlier than its fill" {
+  expect links_in_rows([`A[F]B`, `C\1/D`, `EGHIJ`])
+    == "A>C, B>D, C>E, D>J, F>pit 1, pit 1>A, pit 1>B, pit 1>C, pit 1>D, pit 1>G, pit 1>H, pit 1>I"
+}
+
+test "a layer over a slope seals the pit" {
+  expect links_in_rows([`A.B`, `\1/`]) == "A>pit 1, B>pit 1"
+}
+
+test "the ground that overhangs a pit was cut by it" {
+  expect links_in_rows([`A[F]A`, `[FFF]`, `[_1_]`]) == "F>pit 1, pit 1>A"
+}
+
+test "fill that touches no edge is still later than its pit" {
+  expect links_in_rows([`A[FPF]A`, `.1...1.`]) == "F>pit 1, P>pit 1, pit 1>A"
+  expect links_in_rows([`[.P.[G].]`, `1...[2].1`]) == "G>pit 2, P>pit 1, pit 2>pit 1"
+}
+
+test "the ground between two pits, or under a hump, isn't fill" {
+  expect links_in_rows([`[1]A[2]`]) == "pit 1>A, pit 2>A"
+  expect links_in_rows([`[FF___FF]`, `[1/AAA\_]`]) == "F>pit 1, pit 1>A"
+}
+
+test "a pit is later than an older pit's fill that it cuts" {
+  expect links_in_rows([`[FF[G]`, `[_1[2]`]) == "F>pit 1, G>pit 2, pit 2>F"
+}
+
+test "edges that touch are ordered only if one is inside the other" {
+  expect links_in_rows([`[[F]]`, `[[2]]`, `[_1_]`]) == "F>pit 2, pit 2>pit 1"
+  expect links_in_rows([`[F][G]`, `[1][2]`]) == "F>pit 1, G>pit 2"
+}

@@ -4,6 +4,20 @@ import unicode
 // A piece of a pit's edge.
 pub type Mark = left_wall | left_slope | floor | right_slope | right_wall
 
+// A side of a pit. `inward` is the step in columns that leads from it into the pit.
+pub table Side | inward: Int {
+  left         | 1
+  right        | -1
+}
+
+pub fn Mark.side(self) -> Side? {
+  match self {
+    :left_wall | :left_slope => :left
+    :right_wall | :right_slope => :right
+    :floor => none
+  }
+}
+
 pub type Cell = blank | soil(Char) | mark(Mark) | digit(Char)
 
 // A position in the drawing's file, counted from 1 as an editor shows it.

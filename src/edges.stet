@@ -3,7 +3,7 @@
 // A line runs down a pit's left side, along its floor and up its right side. Each has to carry one
 // pit's number, so a line that's broken, or that runs into another, is refused and not misread.
 import graph { UnionFind }
-import ./drawing { Cell, Drawing, Mark, Place }
+import ./drawing { Cell, Drawing, Mark, Place, Side }
 
 // A cell's row and column in the grid.
 pub type Spot = (Size, Size)
@@ -25,18 +25,8 @@ pub fn EdgeError.message(self) -> Text {
   }
 }
 
-// `inward` is the step in columns that leads from this side into the pit.
-table Side | inward: Int {
-  left     | 1
-  right    | -1
-}
-
 fn side_of(cell: Cell) -> Side? {
-  match cell {
-    :mark(:left_wall) | :mark(:left_slope) => :left
-    :mark(:right_wall) | :mark(:right_slope) => :right
-    :mark(:floor) | :digit(_) | :soil(_) | :blank => none
-  }
+  if cell is :mark(mark) { mark.side() } else { none }
 }
 
 fn is_floor(cell: Cell) -> Bool { cell is :mark(:floor) | :digit(_) }

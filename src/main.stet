@@ -4,11 +4,10 @@ import io
 import system
 import ./contacts { Contacts }
 import ./drawing { Drawing }
-import ./edges { trace_edges }
 import ./report
 import ./sequence { Sequence }
 
-// Reads a drawing of a trench wall, and prints the order of its layers.
+// Reads a drawing of a trench wall, and prints the order of its layers and pits.
 data Options {
   wall: cli.FileOrDash,  // the drawing, or - for standard input
 }
@@ -38,8 +37,8 @@ fn read_wall(file: cli.FileOrDash) -> Sequence {
   name = if file.file() is none { "standard input" } else { file.text() }
   text = read_text(file.path(), name)
   wall = Drawing.read(text) catch e { fail bad_input(name, e.message()) }
-  _ = trace_edges(wall) catch e { fail bad_input(name, e.message()) }
-  Sequence.of(Contacts.of(wall)) catch e { fail bad_input(name, e.message()) }
+  found = Contacts.of(wall) catch e { fail bad_input(name, e.message()) }
+  Sequence.of(found) catch e { fail bad_input(name, e.message()) }
 }
 
 fn run(options: Options) {

@@ -48,3 +48,23 @@ test "a contradiction is refused, with the place of each contact in it" with sce
       == refused(1, "wall: these contacts contradict each other: {steps.join("; ")}")
   })
 }
+
+test "a pit's broken edge is refused" with scenarios {
+  with_wall("A[F]A\nA[_]A\n", () => {
+    message =
+      `wall: line 1, column 2: this edge isn't joined to a pit's number, as in \_1_/ or [_1_]`
+    expect run_command("wall") == refused(1, message)
+  })
+}
+
+test "a letter on both sides of a pit's edge is a contradiction" with scenarios {
+  with_wall("A[A]A\nA[1]A\n", () => {
+    steps = [
+      "pit 1 is later than A at line 1, column 1",
+      "A is later than pit 1 at line 1, column 2",
+    ]
+
+    expect run_command("wall")
+      == refused(1, "wall: these contacts contradict each other: {steps.join("; ")}")
+  })
+}
