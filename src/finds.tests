@@ -1,0 +1,33 @@
+const units: List<Unit> = [:deposit('B'), :pit(1), :deposit('A')]
+
+fn refusal(text: Str) -> Text {
+  _ = read_finds(text, units) catch e { return e.message() }
+  "accepted"
+}
+
+fn refusal_of_row(row: Str) -> Text { refusal("deposit,object,earliest\n{row}\n") }
+
+test "reads a list as a spreadsheet saves it" {
+  text =
+    "\u{feff}Bag, Earliest,Object,Deposit\r\n7,300 BC,\"rim, burnt\", B\r\n,,,\r\n8,43,coin,A\r\n"
+  expect read_finds(text, units) == [
+    Find { unit: 0, object: "rim, burnt", earliest: -300 },
+    Find { unit: 2, object: "coin", earliest: 43 },
+  ]
+}
+
+test refusal {
+  "deposit,object,earliest" => "accepted"
+  "deposit,object,date"     => `line 1: the header has no column "earliest"`
+  ""                        => `line 1: the header has no column "deposit"`
+}
+
+test refusal_of_row {
+  "a,coin,43"        => `line 2: the drawing has no deposit "a"`
+  "1,coin,43"        => "line 2: pit 1 is only a cut, so give the letter of the fill that held the find"
+  "pit 1,coin,43"    => "line 2: pit 1 is only a cut, so give the letter of the fill that held the find"
+  "A, ,43"           => "line 2: the object has no name"
+  "\nA,coin,Roman"   => `line 3: "Roman" isn't a year such as 1250, AD 43 or 300 BC`
+  "A,coin,"          => `line 2: "" isn't a year such as 1250, AD 43 or 300 BC`
+  "A,coin,10,000 BC" => "line 2: a row has a different number of cells than the header"
+}
