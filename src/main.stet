@@ -4,15 +4,18 @@ import io
 import system
 import ./contacts { Contacts }
 import ./drawing { Drawing }
+import ./finds { Find, read_finds }
 import ./report
 import ./sequence { Sequence }
 
-// Reads a drawing of a trench wall, and prints the order of its layers and pits.
+// Reads a drawing of a trench wall, and prints the order of its layers and pits, latest first,
+// with the earliest date that the finds allow for each.
 data Options {
   wall: cli.FileOrDash,  // the drawing, or - for standard input
+  finds: cli.File?,      // a CSV file with the columns deposit, object and earliest
 }
 
-Options is cli.Cli { wall as "WALL" }
+Options is cli.Cli { wall as "WALL", finds as "FINDS" }
 
 // Why a run stopped, in words for the user.
 data Failure { exit_code: u8, message: Text }
@@ -41,8 +44,15 @@ fn read_wall(file: cli.FileOrDash) -> Sequence {
   Sequence.of(found) catch e { fail bad_input(name, e.message()) }
 }
 
+fn read_register(file: cli.File, sequence: Sequence) -> List<Find> {
+  text = read_text(file.path(), file.text())
+  read_finds(text, sequence.units) catch e { fail bad_input(file.text(), e.message()) }
+}
+
 fn run(options: Options) {
-  output = report.sequence_table(read_wall(options.wall))
+  sequence = read_wall(options.wall)
+  register = if options.finds is some(file) { read_register(file, sequence) } else { List<Find>() }
+  output = report.sequence_table(sequence, register)
   io.with_stdout(print => print(output)) catch e {
     fail Failure { exit_code: write_failed_code, message: "the output is incomplete: {e.text()}" }
   }

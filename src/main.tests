@@ -68,3 +68,28 @@ test "a letter on both sides of a pit's edge is a contradiction" with scenarios 
       == refused(1, "wall: these contacts contradict each other: {steps.join("; ")}")
   })
 }
+
+test "dates are carried up through a pit, but not to the deposit beside" with scenarios {
+  with_wall("A[F]A.\nA[1]A.\nBBBBCD\n", () => {
+    write_file("finds", "deposit,object,earliest\nF,flint,3000 BC\nC,coin,AD 270\nB,pin,50 BC\n")
+    lines = [
+      "Unit   Directly after  Not before  Because of",
+      "F      pit 1           AD 270      coin in C",
+      "pit 1  A               AD 270      coin in C",
+      "A      B, C            AD 270      coin in C",
+      "B      -               50 BC       pin in B",
+      "C      -               AD 270      coin in C",
+      "D      -               -           -",
+    ]
+
+    expect run_command("wall finds") == CommandResult { stdout: "{lines.join("\n")}\n" }
+  })
+}
+
+test "a find that can't be placed is refused, and nothing is printed" with scenarios {
+  with_wall("A\n", () => {
+    write_file("finds", "deposit,object,earliest\nA,coin,43\nQ,pin,43\n")
+    expect run_command("wall finds") == refused(1, `finds: line 3: the drawing has no deposit "Q"`)
+    expect run_command("wall lost") == refused(2, "lost: no such file or folder")
+  })
+}

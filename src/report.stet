@@ -1,6 +1,9 @@
-// Lays out the sequence as a table.
+// Lays out the sequence and its dates as a table.
 import unicode
+import ./dating { limiting_finds }
+import ./finds { Find }
 import ./sequence { Sequence }
+import ./years { year_text }
 
 const nothing = "-"
 
@@ -10,9 +13,27 @@ fn links_cell(sequence: Sequence, rank: Size) -> Text {
   latest_first.map(older => sequence.units[older].label()).join(", ")
 }
 
-// Has a row for each unit, above the rows of all that are older.
-pub fn sequence_table(sequence: Sequence) -> Text {
-  var rows: List<List<Text>> = [["Unit", "Directly after"]]
-  for rank, unit in reverse sequence.units { rows.push([unit.label(), links_cell(sequence, rank)]) }
+fn date_cells(sequence: Sequence, find: Find) -> List<Text> {
+  [year_text(find.earliest), "{find.object} in {sequence.units[find.unit].label()}"]
+}
+
+// Has a row for each unit, above the rows of all that are older. With no finds, it has no dates.
+pub fn sequence_table(sequence: Sequence, finds: [Find]) -> Text {
+  var header: List<Text> = ["Unit", "Directly after"]
+  if not finds.is_empty() { header.append(["Not before", "Because of"]) }
+
+  limits = limiting_finds(sequence.order, finds)
+  var rows: List<List<Text>> = [header]
+  for rank, unit in reverse sequence.units {
+    var row: List<Text> = [unit.label(), links_cell(sequence, rank)]
+    if limits[rank] is some(index) {
+      row.append(date_cells(sequence, finds[index]))
+    } else if not finds.is_empty() {
+      row.append([nothing, nothing])
+    }
+
+    rows.push(row)
+  }
+
   unicode.format_table(rows, [])
 }
