@@ -48,6 +48,6 @@ test "a pit is later than an older pit's fill that it cuts" {
 }
 
 test "edges that touch are ordered only if one is inside the other" {
-  expect links_in_rows([`[[F]]`, `[[2]]`, `[_1_]`]) == "F>pit 2, pit 2>pit 1"
+  expect links_in_rows([`.[F].`, `.[2].`, `[_1_]`]) == "F>pit 2, pit 2>pit 1"
   expect links_in_rows([`[F][G]`, `[1][2]`]) == "F>pit 1, G>pit 2"
 }

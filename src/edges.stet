@@ -12,6 +12,7 @@ pub data Edge { pit: Int, mark: Mark }
 
 pub type EdgeError =
   | no_number(Place)
+  | fork(Place)
   | two_numbers(Place, Int, Int)
   | stray_number(Place)
   | number_too_large(Place)
@@ -19,7 +20,9 @@ pub type EdgeError =
 pub fn EdgeError.message(self) -> Text {
   match self {
     :no_number(place) => "{place}: this edge isn't joined to a pit's number, as in \\_1_/ or [_1_]"
-    :two_numbers(place, first, second) => "{place}: pit {second} is on the same edge as pit {first}"
+    :fork(place) => "{place}: the edge forks below here, so leave a gap in the older pit's edge"
+    :two_numbers(place, first, second) =>
+      "{place}: pit {second}'s edge runs into pit {first}'s, so leave a gap in the older one"
     :stray_number(place) => "{place}: this number isn't on a pit's edge"
     :number_too_large(place) => "{place}: this number is too large"
   }
@@ -42,8 +45,9 @@ type Tracer {
   wall: read Drawing,
   ids: Map<(Int, Int), Size> = Map(),  // of each mark and digit, for `lines`
   lines: UnionFind = UnionFind.new(),
-  numbers: List<(Spot, Int)> = [],  // each with the spot of its first digit
-  tags: Set<(Int, Int)> = Set(),    // the digits of the numbers that aren't part of a floor
+  numbers: List<(Spot, Int)> = [],     // each with the spot of its first digit
+  cut_floors: List<(Spot, Int)> = [],  // each with the column of the side that's below its end
+  tags: Set<(Int, Int)> = Set(),       // the digits of the numbers that aren't part of a floor
 }
 
 fn Tracer.id(edit self, spot: (Int, Int)) -> Size { @ids.get_or_insert(spot, @ids.size) }
@@ -75,35 +79,46 @@ fn Tracer.join_along_row(edit self, y: Size) {
   }
 }
 
-// The column in the next row where this side goes on, leaving out those that are `taken`.
-fn Tracer.step_down(self, side: Side, y: Int, x: Int, taken: Set<Int>) -> Int? {
+// The columns in the next row where this side could go on, from a mark of its own or from a ledge.
+fn Tracer.steps_down(self, side: Side, y: Int, x: Int) -> List<Int> {
   cell = @wall.at(y, x)
-  is_ledge = is_floor(cell) and not @tags.has((y, x))
-  if side_of(cell) != side and not is_ledge { return none }
-
-  goes_on_in_row = joins_right(@wall, y, min(x, x + side.inward))
-  if goes_on_in_row { return none }
-
-  for column in [x + side.inward, x, x - side.inward] {
-    if side_of(@wall.at(y + 1, column)) == side and not taken.has(column) { return column }
-
-    // A ledge only steps down diagonally inward.
-    if is_ledge { return none }
+  inward = x + side.inward
+  if joins_right(@wall, y, min(x, inward)) or @tags.has((y, x)) { return [] }
+  if is_floor(cell) {
+    return [inward].filter(column => side_of(@wall.at(y + 1, column)) == side)
   }
 
-  if @tags.has((y + 1, x)) { x } else { none }
+  if side_of(cell) != side { return [] }
+  if @tags.has((y + 1, x)) { return [x] }
+  [x - 1, x, x + 1].filter(column => side_of(@wall.at(y + 1, column)) == side)
 }
 
-// Where two lines meet, the inner one goes on: digging it removed the rest of the outer one. So
-// the marks choose in turn from the inside out.
+// A fork is refused, since nothing in the drawing says for sure which branch goes on. The exception
+// is a floor that runs up against a side that passes straight down: see `check_cut_floors`.
 fn Tracer.join_to_next_row(edit self, side: Side, y: Size) {
-  width = @wall.rows[y].cells.size
   var taken = Set<Int>()
-  for turn in 0..width {
-    x = if side == :left { width - 1 - turn } else { turn }
-    if @step_down(side, y, x, taken) is some(column) {
+  for x in 0..@wall.rows[y].cells.size {
+    for branch, column in @steps_down(side, y, x) {
+      if is_floor(@wall.at(y, x)) and @steps_down(side, y, column).has(column) {
+        @cut_floors.push(((y, x), column))
+        continue
+      }
+
+      if branch > 0 or taken.has(column) { fail EdgeError.fork(@wall.place(y, x)) }
       taken.add(column)
       @join((y, x), (y + 1, column))
+    }
+  }
+}
+
+// The side below a floor that was cut off has to have a number further down. Otherwise it might
+// be that floor's own side, and the floor a ledge.
+fn Tracer.check_cut_floors(edit self) {
+  var lowest_numbers = Map<Size, Size>()
+  for ((y, x), _) in copy @numbers { lowest_numbers[@line_at((y, x))] = y }
+  for ((y, x), column) in copy @cut_floors {
+    if lowest_numbers.get(@line_at((y + 1, column))) is some(row) and row <= y {
+      fail EdgeError.fork(@wall.place(y, x))
     }
   }
 }
@@ -127,6 +142,7 @@ pub fn trace_edges(wall: Drawing) -> Map<Spot, Edge> {
     for side in Side.all { tracer.join_to_next_row(side, y) }
   }
 
+  tracer.check_cut_floors()
   pits = tracer.pits_by_line()
   var edges = Map<Spot, Edge>(), drawn_lines = Set<Size>()
   for y, row in wall.rows {

@@ -24,9 +24,20 @@ test "a floor may have a hump" {
 
 test "pits that touch at the rim stay apart" { expect traced([`\1/\2/[3][4]`]) == ["111222333444"] }
 
-test "where two edges meet, the inner one goes on" {
+test "a floor ends where it meets another pit's side" {
   expect traced([`[  [ ]  ]`, `[_1[ ]1_]`, `   \2/   `]) == ["1..2.2..1", "1112.2111", "...222..."]
-  expect traced([`[[ ]]`, `[[2]]`, `[_1_]`]) == ["12.21", "12221", "11111"]
+}
+
+test "sides that touch are refused until there's a gap between them" {
+  fork = "the edge forks below here, so leave a gap in the older pit's edge"
+  expect refusal([`\    /`, `[\_2/ `, `[1]   `]) == "line 1, column 1: {fork}"
+  expect refusal([`[ [ ]`, ` [_2]`]) == "line 1, column 3: {fork}"
+  expect traced([`\    /`, ` \_2/ `, `[1]   `]) == ["2....2", ".2222.", "111..."]
+}
+
+test "a side that could belong to either of two ledges is refused" {
+  expect refusal([`[4 `, `[3[`, `  [`])
+    == "line 2, column 2: the edge forks below here, so leave a gap in the older pit's edge"
 }
 
 test "a side with no floor takes the number below it" {
@@ -38,7 +49,7 @@ test refusal {
   [`\_/`]                   => `line 1, column 1: this edge isn't joined to a pit's number, as in \_1_/ or [_1_]`
   [`\1_ _/`]                => `line 1, column 5: this edge isn't joined to a pit's number, as in \_1_/ or [_1_]`
   [`/ \`, `\1/`]            => `line 1, column 1: this edge isn't joined to a pit's number, as in \_1_/ or [_1_]`
-  [`\1_2/`]                 => "line 1, column 4: pit 2 is on the same edge as pit 1"
+  [`\1_2/`]                 => "line 1, column 4: pit 2's edge runs into pit 1's, so leave a gap in the older one"
   [`\1_01/`]                => "accepted"
   [`A12A`]                  => "line 1, column 2: this number isn't on a pit's edge"
   [`[9223372036854775808]`] => "line 1, column 2: this number is too large"
