@@ -93,3 +93,28 @@ test "a find that can't be placed is refused, and nothing is printed" with scena
     expect run_command("wall lost") == refused(2, "lost: no such file or folder")
   })
 }
+
+table Ink     | character: Char {
+  a           | 'A'
+  b           | 'B'
+  blank       | '.'
+  left_wall   | '['
+  left_slope  | '\\'
+  floor       | '_'
+  right_slope | '/'
+  right_wall  | ']'
+  one         | '1'
+  two         | '2'
+  next_row    | '\n'
+}
+
+test "any scribble gives a table or a one-line refusal" (inks: List<Ink>) with scenarios {
+  with_wall(inks.map(ink => "{ink.character}").join(""), () => {
+    outcome = run_command("wall")
+    if outcome.exit_code == 0 {
+      expect outcome.stdout.starts_with("Unit") and outcome.stderr == ""
+    } else {
+      expect outcome.exit_code == 1 and outcome.stdout == "" and outcome.stderr.lines().size == 1
+    }
+  })
+}
