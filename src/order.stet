@@ -1,5 +1,6 @@
 // The order of units, which are known here only by their rank. Ranks count from 0, and an older
 // unit always has the lower one, so the links can't form a loop.
+part proofs/order
 
 // `below[unit]` lists the units that `unit` has a link down to.
 pub data Order { below: List<List<Size>> } where points_down(below)
@@ -8,18 +9,53 @@ fn points_down(below: [List<Size>]) -> Bool {
   every unit in 0..below.size { below[unit].all(older => older < unit) }
 }
 
+// Whether a chain of one or more links leads from `later` down to `older`.
+pub spec fn Order.is_after(self, later: Int, older: Int) -> Bool {
+  decreases later - older
+
+  0 <= older < later < @below.size
+    and (@below[later].has(older)
+      or any middle in older + 1..later { @is_after(later, middle) and @below[middle].has(older) })
+}
+
+// Whether some third unit comes between the two, which makes a link between them redundant.
+pub spec fn Order.has_between(self, later: Int, older: Int) -> Bool {
+  any middle in older + 1..later { @is_after(later, middle) and @is_after(middle, older) }
+}
+
 // Flags each unit that `unit` reaches by a chain of two or more links.
 fn Order.indirectly_below(self, unit: Size) -> List<Bool> {
   require unit < @below.size
+  claim result.size == unit
+  claim every older in 0..unit { result[older] == @has_between(unit, older) }
 
   var is_direct = List.filled(unit, false), is_indirect = List.filled(unit, false)
   for older in @below[unit] { is_direct[older] = true }
 
   // Links only point down, so a unit's flags are final by the time that the sweep gets to it.
   for middle in reverse 0..unit {
-    if is_direct[middle] or is_indirect[middle] {
-      for older in @below[middle] { is_indirect[older] = true }
+    invariant is_indirect.size == unit
+    invariant every older in 0..unit {
+      is_indirect[older]
+        == any done in middle..unit { @is_after(unit, done) and @below[done].has(older) }
     }
+
+    prove (is_direct[middle] or is_indirect[middle]) == @is_after(unit, middle)
+    if is_direct[middle] or is_indirect[middle] {
+      spec before = is_indirect
+      for done, older in @below[middle] {
+        invariant is_indirect.size == unit
+        invariant every other in 0..unit {
+          is_indirect[other] == (before[other] or @below[middle][..done].has(other))
+        }
+
+        is_indirect[older] = true
+      }
+    }
+  }
+
+  prove every older in 0..unit { is_indirect[older] == @has_between(unit, older) } by {
+    between_by_last_link(self, unit, older)
   }
 
   is_indirect
@@ -27,11 +63,28 @@ fn Order.indirectly_below(self, unit: Size) -> List<Bool> {
 
 // Drops each link that a chain of other links implies.
 pub fn Order.without_redundant_links(self) -> Order {
+  claim result.below.size == @below.size
+
+  // No order is lost, and none is made up.
+  claim every later in 0..@below.size, older in 0..@below.size {
+    result.is_after(later, older) == @is_after(later, older)
+  }
+
+  // No link is redundant.
+  claim every later in 0..@below.size, older in result.below[later] {
+    not result.has_between(later, older)
+  }
+
   var below = List<List<Size>>()
   for unit in 0..@below.size {
+    invariant below.size == unit
+    invariant every done in 0..unit { keeps_needed_links(self, done, below[done]) }
+
     is_implied = @indirectly_below(unit)
     below.push(@below[unit].filter(older => not is_implied[older]))
   }
 
-  Order { below }
+  reduced = Order { below }
+  proof reduction_is_right(self, reduced)
+  reduced
 }

@@ -1,0 +1,88 @@
+// Lemmas about chains of links.
+part of order
+
+pub proof fn after_is_transitive(order: Order, top: Int, middle: Int, bottom: Int) {
+  require order.is_after(top, middle), order.is_after(middle, bottom)
+  claim order.is_after(top, bottom)
+  decreases middle - bottom
+  prove every step in bottom + 1..middle {
+    if order.is_after(middle, step) { order.is_after(top, step) }
+  } by {
+    after_is_transitive(order, top, middle, step)
+  }
+}
+
+// If any unit comes between two others, then so does one that has a link to the older.
+proof fn between_by_last_link(order: Order, later: Int, older: Int) {
+  require 0 <= older < later < order.below.size
+  claim order.has_between(later, older)
+    == any last in 0..later { order.is_after(later, last) and order.below[last].has(older) }
+
+  prove every last in 0..later {
+    if order.below[last].has(older) { order.is_after(last, older) }
+  }
+
+  prove every middle in older + 1..later, last in older + 1..middle {
+    if order.is_after(later, middle) and order.is_after(middle, last) {
+      order.is_after(later, last)
+    }
+  } by {
+    after_is_transitive(order, later, middle, last)
+  }
+}
+
+spec fn keeps_needed_links(full: Order, unit: Int, kept: [Size]) -> Bool {
+  0 <= unit < full.below.size
+    and (every older in kept { older < unit })
+    and every older in 0..unit {
+      kept.has(older) == (full.below[unit].has(older) and not full.has_between(unit, older))
+    }
+}
+
+spec fn is_reduction(full: Order, reduced: Order) -> Bool {
+  reduced.below.size == full.below.size
+    and every unit in 0..full.below.size { keeps_needed_links(full, unit, reduced.below[unit]) }
+}
+
+proof fn nothing_made_up(full: Order, reduced: Order, later: Int, older: Int) {
+  require is_reduction(full, reduced), reduced.is_after(later, older)
+  claim full.is_after(later, older)
+  decreases later - older
+  prove every middle in older + 1..later {
+    if reduced.is_after(later, middle) { full.is_after(later, middle) }
+  } by {
+    nothing_made_up(full, reduced, later, middle)
+  }
+}
+
+// A link that was dropped has a unit between its ends, and both halves are shorter.
+proof fn nothing_lost(full: Order, reduced: Order, later: Int, older: Int) {
+  require is_reduction(full, reduced), full.is_after(later, older)
+  claim reduced.is_after(later, older)
+  decreases later - older
+
+  between_by_last_link(full, later, older)
+  prove every middle in older + 1..later {
+    if full.is_after(later, middle) and full.is_after(middle, older) {
+      reduced.is_after(later, older)
+    }
+  } by {
+    nothing_lost(full, reduced, later, middle)
+    nothing_lost(full, reduced, middle, older)
+    after_is_transitive(reduced, later, middle, older)
+  }
+}
+
+proof fn reduction_is_right(full: Order, reduced: Order) {
+  require is_reduction(full, reduced)
+  claim every later in 0..full.below.size, older in 0..full.below.size {
+    reduced.is_after(later, older) == full.is_after(later, older)
+  } by {
+    if reduced.is_after(later, older) { nothing_made_up(full, reduced, later, older) }
+    if full.is_after(later, older) { nothing_lost(full, reduced, later, older) }
+  }
+
+  claim every later in 0..full.below.size, older in reduced.below[later] {
+    not reduced.has_between(later, older)
+  }
+}
