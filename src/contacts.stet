@@ -79,14 +79,51 @@ fn age_of_neighbor(feature: Feature, neighbor: Feature, direction: Direction) ->
   }
 }
 
+spec fn faces_inward(mark: Mark, direction: Direction) -> Bool {
+  match mark {
+    :left_wall => direction is :right
+    :left_slope => direction is :right | :above
+    :floor => direction is :above
+    :right_slope => direction is :left | :above
+    :right_wall => direction is :left
+  }
+}
+
 // The order, if any, that's shown by two cells that touch.
 fn link_between(feature: Feature, neighbor: Feature, direction: Direction) -> Link? {
+  // Of two deposits, the upper is the later, and those that are side by side get no order.
+  claim if feature is :soil(letter) and neighbor is :soil(other) {
+    match direction {
+      _ if letter == other => result is none
+      :left | :right => result is none
+      :below => result == Link { later: :deposit(letter), older: :deposit(other) }
+      :above => result == Link { later: :deposit(other), older: :deposit(letter) }
+    }
+  }
+
+  // A pit is earlier than the soil that's inside its edge, and later than the soil that's outside.
+  claim if feature is :edge(edge) and neighbor is :soil(letter) {
+    if faces_inward(edge.mark, direction) {
+      result == Link { later: :deposit(letter), older: :pit(edge.pit) }
+    } else if faces_inward(edge.mark, opposite(direction)) {
+      result == Link { later: :pit(edge.pit), older: :deposit(letter) }
+    } else {
+      result is none
+    }
+  }
+
   if feature.unit() == neighbor.unit() { return none }
   match age_of_neighbor(feature, neighbor, direction) {
     :later => Link { later: neighbor.unit(), older: feature.unit() }
     :older => Link { later: feature.unit(), older: neighbor.unit() }
     :unknown => none
   }
+}
+
+// A contact reads the same from either cell, so it's enough to look right and down.
+claim every first: Feature, second: Feature {
+  link_between(first, second, :right) == link_between(second, first, :left)
+    and link_between(first, second, :below) == link_between(second, first, :above)
 }
 
 fn features_in_row(wall: Drawing, edges: Map<Spot, Edge>, y: Size) -> List<Feature?> {

@@ -39,21 +39,50 @@ fn oldest_first(contacts: Contacts) -> List<Unit> {
 }
 
 fn ranks_of(units: [Unit]) -> Map<Unit, Size> {
+  claim every unit, rank in result { rank < units.size and units[rank] == unit }
+
   var ranks = Map<Unit, Size>()
   for rank, unit in units { ranks[unit] = rank }
   ranks
 }
 
-pub fn Sequence.of(contacts: Contacts) -> Sequence {
-  units = oldest_first(contacts)
-  ranks = ranks_of(units)
+// The same links, between the ranks that their units have in `units`.
+fn order_by_rank(units: [Unit], links: [Link]) -> Order {
+  claim result.below.size == units.size
+  claim every link in links {
+    any later in 0..units.size {
+      units[later] == link.later and result.below[later].any(older => units[older] == link.older)
+    }
+  }
 
+  claim every later in 0..units.size, older in result.below[later] {
+    links.has(Link { later: units[later], older: units[older] })
+  }
+
+  ranks = ranks_of(units)
   var below = List.filled(units.size, List<Size>())
-  for link, _ in contacts.links {
+  for done, link in links {
+    invariant below.size == units.size
+    invariant every later in 0..units.size, older in below[later] {
+      older < units.size and links.has(Link { later: units[later], older: units[older] })
+    }
+
+    invariant every seen in links[..done] {
+      ranks.get(seen.later) is some(from)
+        and ranks.get(seen.older) is some(to)
+        and below[from].has(to)
+    }
+
     later = ranks.get(link.later) else panic("every linked unit was sorted")
     older = ranks.get(link.older) else panic("every linked unit was sorted")
     below[later].push(older)
   }
 
-  Sequence { units, order: Order { below }.without_redundant_links() }
+  Order { below }
+}
+
+pub fn Sequence.of(contacts: Contacts) -> Sequence {
+  units = oldest_first(contacts)
+  order = order_by_rank(units, contacts.links.keys())
+  Sequence { units, order: order.without_redundant_links() }
 }
