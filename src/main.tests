@@ -73,13 +73,13 @@ test "dates are carried up through a pit, but not to the deposit beside" with sc
   with_wall("A[F]A.\nA[1]A.\nBBBBCD\n", () => {
     write_file("finds", "deposit,object,earliest\nF,flint,3000 BC\nC,coin,AD 270\nB,pin,50 BC\n")
     lines = [
-      "Unit   Directly after  Not before  Because of",
-      "F      pit 1           AD 270      coin in C",
-      "pit 1  A               AD 270      coin in C",
-      "A      B, C            AD 270      coin in C",
-      "B      -               50 BC       pin in B",
-      "C      -               AD 270      coin in C",
-      "D      -               -           -",
+      "Unit   Not before  Because of  Directly after",
+      "F      AD 270      coin in C   pit 1",
+      "pit 1  AD 270      coin in C   A",
+      "A      AD 270      coin in C   B, C",
+      "B      50 BC       pin in B    -",
+      "C      AD 270      coin in C   -",
+      "D      -           -           -",
     ]
 
     expect run_command("wall finds") == CommandResult { stdout: "{lines.join("\n")}\n" }

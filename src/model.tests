@@ -78,16 +78,17 @@ fn expect_as_modeled(columns: Columns, offered: [(Deposit, Century)]) {
         and not drawn.any(middle => order.has((unit, middle)) and order.has((middle, older)))
     })
 
-    expect row[1] == if direct.is_empty() { "-" } else { direct.map(soil => name(soil)).join(", ") }
+    expect row[row.size - 1]
+      == if direct.is_empty() { "-" } else { direct.map(soil => name(soil)).join(", ") }
 
     binding = finds.filter(((soil, _)) => soil == unit or order.has((unit, soil)))
     if binding.map(((_, century)) => century).max() is some(latest) {
-      expect row[2] == date_text(latest)
+      expect row[1] == date_text(latest)
       expect binding.any(((soil, century)) => {
-        century == latest and row[3] == "pot {century} in {name(soil)}"
+        century == latest and row[2] == "pot {century} in {name(soil)}"
       })
     } else {
-      expect row[2..].join(" ") == if finds.is_empty() { "" } else { "- -" }
+      expect row[1..row.size - 1].join(" ") == if finds.is_empty() { "" } else { "- -" }
     }
   }
 }

@@ -13,25 +13,28 @@ fn links_cell(sequence: Sequence, rank: Size) -> Text {
   latest_first.map(older => sequence.units[older].label()).join(", ")
 }
 
-fn date_cells(sequence: Sequence, find: Find) -> List<Text> {
+fn date_cells(sequence: Sequence, finds: [Find], limit: Size?) -> List<Text> {
+  if finds.is_empty() { return [] }
+  index = limit else return [nothing, nothing]
+  find = finds[index]
   [year_text(find.earliest), "{find.object} in {sequence.units[find.unit].label()}"]
 }
 
 // Has a row for each unit, above the rows of all that are older. With no finds, it has no dates.
+// The links come last, where one long list doesn't pad every other row.
 pub fn sequence_table(sequence: Sequence, finds: [Find]) -> Text {
-  var header: List<Text> = ["Unit", "Directly after"]
-  if not finds.is_empty() { header.append(["Not before", "Because of"]) }
+  header: List<Text> = if finds.is_empty() {
+    ["Unit", "Directly after"]
+  } else {
+    ["Unit", "Not before", "Because of", "Directly after"]
+  }
 
   limits = limiting_finds(sequence.order, finds)
   var rows: List<List<Text>> = [header]
   for rank, unit in reverse sequence.units {
-    var row: List<Text> = [unit.label(), links_cell(sequence, rank)]
-    if limits[rank] is some(index) {
-      row.append(date_cells(sequence, finds[index]))
-    } else if not finds.is_empty() {
-      row.append([nothing, nothing])
-    }
-
+    var row: List<Text> = [unit.label()]
+    row.append(date_cells(sequence, finds, limits[rank]))
+    row.push(links_cell(sequence, rank))
     rows.push(row)
   }
 

@@ -1,0 +1,24 @@
+#!/bin/sh
+# Runs the built program, $PROGRAM, on 10,000 pits with one fill and 100,000 finds.
+set -eu
+
+awk 'function row(fill, is_floor,   pit, inside) {
+  for (pit = 10001; pit <= 20000; pit++) {
+    inside = is_floor ? pit : "FFFFF"
+    printf "%s", (fill == "" ? "B[" inside "]" : fill)
+  }
+  print ""
+}
+BEGIN { row("AAAAAAAA"); row("", 0); row("", 1); row("CCCCCCCC") }' > wall
+
+awk 'BEGIN {
+  print "deposit,object,earliest"
+  for (year = 100000; year >= 1; year--) print "C,flint," year " BC"
+}' > finds
+
+"$PROGRAM" wall finds > out
+test "$(wc -l < out)" -eq 10005
+test "$(grep -c '^pit [0-9]*  1 BC  *flint in C  B$' out)" -eq 10000
+
+# The fill's long list of pits mustn't pad every other row.
+test "$(wc -c < out)" -lt 1000000
