@@ -14,3 +14,11 @@
 5. No deposit's earliest date precedes that of a find within it, or of a deposit known to be older.
 6. Every date comes from a real find, in that deposit or an older one.
 7. A drawing that contradicts itself, or a find that can't be placed, is refused and never guessed at.
+
+## Other rules
+- A pit has its own row and date in the sequence, but holds no finds.
+- Two pits whose edges touch are ordered by that only if both edges agree that one is inside the other.
+- A number that stands under a side, and not in a floor, shows no contact.
+- If finds tie for a unit's date, its own is named before an older unit's.
+- A find with no object or no year is refused. There's no year 0, and a minus sign isn't read as BC.
+- Only the first mistake in the input is reported, and then no table is printed.

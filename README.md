@@ -1,3 +1,102 @@
 # Trench Wall Layer Reader
 
-Reads a character drawing of an excavation wall, and prints the order of its layers.
+`trench` reads a character drawing of an excavation wall, and prints the order of its layers and
+pits without redundant links. Given a list of finds, it also prints the earliest date of each.
+
+    stet build
+    tmp/main examples/north-wall.txt examples/finds.csv
+
+The list of finds is optional, and `-` reads the drawing from standard input. The example's two files are
+
+```
+# Trench 4, north wall
+AAAAAAAAAAAAAAAAAAAAAAAAAAAAAAAA
+BBB\FFFFFFF[HHHHHHH]BBBBBBCCCCCC
+DDDD\GGGGGG[HHHHHHH]DDDDDDDDDDDD
+DDDDD\__1__[JJJJJJJ]DDDDDDDDDDDD
+EEEEEEEEEEE\___2___/EEEEEEEEEEEE
+EEEEEEEEEEEEEEEEEEEEEEEEEEEEEEEE
+```
+```
+deposit,object,earliest
+D,bronze pin,300 BC
+G,coin of Claudius,AD 41
+J,flint scraper,3000 BC
+H,glazed jug,1250
+C,belt buckle,600
+A,clay pipe,1610
+```
+
+and it prints
+
+```
+Unit   Not before  Because of             Directly after
+A      AD 1610     clay pipe in A         H, C
+H      AD 1250     glazed jug in H        J
+C      AD 600      belt buckle in C       D
+J      AD 41       coin of Claudius in G  pit 2
+pit 2  AD 41       coin of Claudius in G  F
+F      AD 41       coin of Claudius in G  G
+G      AD 41       coin of Claudius in G  pit 1
+pit 1  300 BC      bronze pin in D        B
+B      300 BC      bronze pin in D        D
+D      300 BC      bronze pin in D        E
+E      -           -                      -
+```
+
+Each unit is listed above all that are older, but only the last column says what's known. B and C
+sit side by side, so they have no order, and C's buckle doesn't date B. The flint in J is older than
+the coin below it, so the coin dates J.
+
+It exits with 1 for a mistake in either file, with 2 for a wrong command line or a file that can't be
+read, and with 3 if output was lost.
+
+## Drawing a wall
+- Each letter is one deposit, wherever it appears. `a` and `A` differ, and if 52 aren't enough, any
+  letter that's one column wide will do, such as `é` or `λ`.
+- A deposit is later than those directly under it. Touching at a side or a corner gives no order.
+- A space or `.` is air, stone or anything else that isn't recorded. No contact passes through it.
+- A line that begins with `# ` is a comment.
+
+A pit's edge is a line of these marks. Whatever is between its two sides is its fill.
+
+| Mark | Is | The fill is | What it cut is |
+|-|-|-|-|
+| `[` | a left side that's upright or overhangs | right | left |
+| `\` | a left side that slopes | right, above | left, below |
+| `_` | the floor, or a ledge | above | below |
+| `/` | a right side that slopes | left, above | right, below |
+| `]` | a right side that's upright or overhangs | left | right |
+
+- Write the pit's number in its floor, as in `\__12__/`. If a side has no floor, write the number
+  directly under its last mark. If a later pit has split the edge, number each piece.
+- A side moves by at most one column from row to row. For a gentler slope, use ledges.
+- If two left sides or two right sides touch, it's unclear which goes on, and the drawing is refused.
+  Put a `.` in place of the older pit's mark there.
+
+```
+A\_FFFFFFF_/AA[GG]AAA[HHH]A
+BBB\_1___/BBB[GGGG]BB[HHH]B
+CCCCCCCCCCCCC[__2_]CC3HHH3C
+```
+
+## Listing finds
+The list is CSV, with the columns `deposit`, `object` and `earliest`. Others are ignored. A year is
+written as `1250`, `AD 43`, `43 CE`, `300 BC` or `300 BCE`. A find from a pit goes under its fill's letter.
+
+## What's proved, and what's tested
+Proved, for every input:
+- Where two cells touch, the upper of two deposits is the later, and two that are side by side get
+  no order. Soil on the fill's side of an edge mark is later than its pit, and soil on the other
+  side is older.
+- The sequence has just the order that follows from the contacts that were found, and no link in it
+  is implied by others.
+- No unit's date precedes that of a find in it or in an older unit, or the date of an older unit.
+  Every date is that of such a find.
+
+Checked on every run: each unit is listed above those that it has a link to.
+
+Only tested: reading both files, tracing which pit a mark belongs to, going through the drawing for
+its contacts, fill that touches no edge, edges that touch each other, reporting contradictions, and
+printing the table. The tests compare the whole report with a slow model on walls of layers, and read
+thousands of made-up sites with pits, whose true history is known.

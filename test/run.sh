@@ -1,6 +1,20 @@
 #!/bin/sh
-# Runs the built program, $PROGRAM, in an empty folder.
+# Runs the built program, $PROGRAM, on the README's example. It starts in an empty folder.
 set -eu
+
+project=$(dirname "$0")/..
+cp "$project/examples/north-wall.txt" "$project/examples/finds.csv" .
+
+"$PROGRAM" north-wall.txt finds.csv > out
+sed -n '/^Unit  /,/^```/p' "$project/README.md" | sed '$d' | diff - out
 
 printf 'AA\nBB\n' | "$PROGRAM" - > out
 printf 'Unit  Directly after\nA     B\nB     -\n' | diff - out
+
+# Output that's lost is reported.
+if [ -w /dev/full ]; then
+  code=0
+  "$PROGRAM" north-wall.txt > /dev/full 2> err || code=$?
+  test "$code" -eq 3
+  grep -q 'the output is incomplete' err
+fi
