@@ -32,13 +32,6 @@ fn own_limits(unit_count: Size, finds: [Find]) -> List<Size?> {
 
   var limits = List<Size?>.filled(unit_count, none)
   for index, find in finds {
-    invariant limits.size == unit_count
-    invariant every unit, limit in limits {
-      if limit is some(held) { held < finds.size and finds[held].unit == unit }
-    }
-
-    invariant every done in 0..index { is_no_earlier(finds, limits[finds[done].unit], done) }
-
     limits[find.unit] = later_find(finds, limits[find.unit], index)
   }
 

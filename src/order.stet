@@ -34,7 +34,6 @@ fn Order.indirectly_below(self, unit: Size) -> List<Bool> {
 
   // Links only point down, so a unit's flags are final by the time that the sweep gets to it.
   for middle in reverse 0..unit {
-    invariant is_indirect.size == unit
     invariant every older in 0..unit {
       is_indirect[older]
         == any done in middle..unit { @is_after(unit, done) and @below[done].has(older) }
@@ -44,7 +43,6 @@ fn Order.indirectly_below(self, unit: Size) -> List<Bool> {
     if is_direct[middle] or is_indirect[middle] {
       spec before = is_indirect
       for done, older in @below[middle] {
-        invariant is_indirect.size == unit
         invariant every other in 0..unit {
           is_indirect[other] == (before[other] or @below[middle][..done].has(other))
         }

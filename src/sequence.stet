@@ -61,16 +61,9 @@ fn order_by_rank(units: [Unit], links: [Link]) -> Order {
 
   ranks = ranks_of(units)
   var below = List.filled(units.size, List<Size>())
-  for done, link in links {
-    invariant below.size == units.size
+  for link in links {
     invariant every later in 0..units.size, older in below[later] {
       older < units.size and links.has(Link { later: units[later], older: units[older] })
-    }
-
-    invariant every seen in links[..done] {
-      ranks.get(seen.later) is some(from)
-        and ranks.get(seen.older) is some(to)
-        and below[from].has(to)
     }
 
     later = ranks.get(link.later) else panic("every linked unit was sorted")

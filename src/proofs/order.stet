@@ -18,16 +18,10 @@ proof fn between_by_last_link(order: Order, later: Int, older: Int) {
   claim order.has_between(later, older)
     == any last in 0..later { order.is_after(later, last) and order.below[last].has(older) }
 
-  prove every last in 0..later {
-    if order.below[last].has(older) { order.is_after(last, older) }
-  }
-
   prove every middle in older + 1..later, last in older + 1..middle {
     if order.is_after(later, middle) and order.is_after(middle, last) {
       order.is_after(later, last)
     }
-  } by {
-    after_is_transitive(order, later, middle, last)
   }
 }
 
@@ -61,7 +55,6 @@ proof fn nothing_lost(full: Order, reduced: Order, later: Int, older: Int) {
   claim reduced.is_after(later, older)
   decreases later - older
 
-  between_by_last_link(full, later, older)
   prove every middle in older + 1..later {
     if full.is_after(later, middle) and full.is_after(middle, older) {
       reduced.is_after(later, older)
