@@ -94,6 +94,83 @@ test "a find that can't be placed is refused, and nothing is printed" with scena
   })
 }
 
+fn expect_table(rows: [Str], table_lines: [Str]) {
+  with_wall(rows.join("\n"), () => {
+    expect run_command("wall") == CommandResult { stdout: "{table_lines.join("\n")}\n" }
+  })
+}
+
+test "a ditch that comes to a point takes the number under either mark" with scenarios {
+  rows = [`AAAAAAAA`, `B\FFFF/B`, `CC\GG/CC`, `DDD\/DDD`, each(`DDDD1DDD`, `DDD1DDDD`)]
+  expect_table(rows, [
+    "Unit   Directly after",
+    "A      F",
+    "F      G",
+    "G      pit 1",
+    "pit 1  B",
+    "B      C",
+    "C      D",
+    "D      -",
+  ])
+}
+
+test "dates are carried up through a pointed ditch" with scenarios {
+  with_wall([`AAAAAAAA`, `B\FFFF/B`, `CC\GG/CC`, `DDD\/DDD`, `DDD12DDD`].join("\n"), () => {
+    write_file("finds", "deposit,object,earliest\nC,coin,AD 43\nG,flint,3000 BC\nF,samian,120\n")
+    lines = [
+      "Unit    Not before  Because of   Directly after",
+      "A       AD 120      samian in F  F",
+      "F       AD 120      samian in F  G",
+      "G       AD 43       coin in C    pit 12",
+      "pit 12  AD 43       coin in C    B",
+      "B       AD 43       coin in C    C",
+      "C       AD 43       coin in C    D",
+      "D       -           -            -",
+    ]
+
+    expect run_command("wall finds") == CommandResult { stdout: "{lines.join("\n")}\n" }
+  })
+}
+
+test "a stake-hole may have one upright side" with scenarios {
+  expect_table(
+    [`AAAAAAA`, `BB[F/BB`, `CC[/CCC`, `CC7CCCC`],
+    ["Unit   Directly after", "A      F", "F      pit 7", "pit 7  B", "B      C", "C      -"],
+  )
+}
+
+test "a pointed cut may end in another pit's fill" with scenarios {
+  rows = [
+    `AAAAAAAAAAAA`,
+    `B[FF\GG/FF]B`,
+    `B[FFF\/FFF]B`,
+    `B[FFF2FFFF]B`,
+    `B[FFFFFFFF]B`,
+    `C[___1____]C`,
+  ]
+
+  expect_table(rows, [
+    "Unit   Directly after",
+    "A      G",
+    "G      pit 2",
+    "pit 2  F",
+    "F      pit 1",
+    "pit 1  B",
+    "B      C",
+    "C      -",
+  ])
+}
+
+test "a pointed cut with no number is refused, even over a floor's number" with scenarios {
+  complaint = `this edge isn't joined to a pit's number, as in \_1_/ or [_1_]`
+  with_wall([`AAAAAA`, `B\FF/B`, `CC\/CC`, `CCCCCC`].join("\n"), () => {
+    expect run_command("wall") == refused(1, "wall: line 2, column 2: {complaint}")
+
+    write_file("nested", [`AAAAAAAAAA`, `B[F\GG/F]B`, `B[FF\/FF]B`, `C[___1__]C`].join("\n"))
+    expect run_command("nested") == refused(1, "nested: line 2, column 4: {complaint}")
+  })
+}
+
 table Ink     | character: Char {
   a           | 'A'
   b           | 'B'
