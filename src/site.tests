@@ -13,9 +13,13 @@ data Drawn { character: Char, event: Int }
 
 const air = Drawn { character: '.', event: -1 }
 
+// How a pit ends. An open one goes on below the bottom of the dig.
+type Ending = floor | point | open
+
 type Site {
   rng: random.Rng,
-  cells: List<List<Drawn>> = List.filled(height, List.filled(width, air)),
+  has_only_floors: Bool,
+  cells: List<List<Drawn>> = List.filled(height + 1, List.filled(width, air)),  // a row for numbers
   surface: Int = height,  // the top row that has ground
   history: List<Unit> = [],
   lines: Map<Int, List<(Int, Int)>> = Map(),  // each pit's edge from rim to rim, by its event
@@ -62,31 +66,46 @@ table mirrored(character: Char) -> Char {
 }
 
 fn Site.dig_pit(edit self) {
-  depth = 1 + @rng.below(min(5, height - @surface))
-  left = @rng.below(width)
-  right = left + 2 + @rng.below(14)
-  left_side = @make_up_side(depth).map(((y, inset, mark)) => (y, left + inset, mark))
-  right_side = @make_up_side(depth).map(((y, inset, mark)) => (y, right - inset, mirrored(mark)))
-  inner_left = Map.of(left_side, ((y, x, _)) => (y, x))
-  inner_right = Map.of(right_side, ((y, x, _)) => (y, x))
-  if inner_left.any((y, x) => inner_right[y] - x < 2) { return }
+  ending = if @has_only_floors { Ending.floor } else { Ending.all[@rng.below(Ending.all.size)] }
+  depth = if ending == :open {
+    height - @surface
+  } else {
+    1 + @rng.below(min(5, height - @surface))
+  }
 
   bottom = @surface + depth - 1
+  left = @rng.below(width)
+  var right = left + 2 + @rng.below(14)
+  left_side = @make_up_side(depth).map(((y, inset, mark)) => (y, left + inset, mark))
+  right_marks = @make_up_side(depth)
+  if ending == :point {
+    right = left_side[left_side.size - 1].1 + 1 + right_marks[right_marks.size - 1].1
+  }
+
+  right_side = right_marks.map(((y, inset, mark)) => (y, right - inset, mirrored(mark)))
+  inner_left = Map.of(left_side, ((y, x, _)) => (y, x))
+  inner_right = Map.of(right_side, ((y, x, _)) => (y, x))
+  if inner_left.any((y, x) => inner_right[y] - x < 2 and not (ending == :point and y == bottom)) {
+    return
+  }
+
   floor = List.filled_by(inner_right[bottom] - inner_left[bottom] - 1, step => {
     (bottom, inner_left[bottom] + 1 + step, '_')
   })
 
   // A pit may run off either end of the wall.
   event = @history.size
-  @history.push(:pit(@lines.size + 1))
+  scale = if ending == :floor { 1 } else { [1, 11, 111][@rng.below(3)] }
+  @history.push(:pit((@lines.size + 1) * scale))
   line = left_side + floor + right_side.reversed()
   @lines[event] = line.map(((y, x, _)) => (y, x))
   for (y, x, character) in line {
     if 0 <= x < width { @cells[y][x] = Drawn { character, event } }
   }
 
+  // The fill of an open pit takes the place of its floor.
   var fill = air
-  for y in reverse @surface..bottom {
+  for y in reverse @surface..if ending == :open { height } else { bottom } {
     if fill == air or @rng.below(3) == 0 { fill = @new_deposit() }
     for x in max(inner_left[y] + 1, 0)..min(inner_right[y], width) { @cells[y][x] = fill }
   }
@@ -114,27 +133,66 @@ fn Site.leave_gaps(edit self) {
   }
 }
 
+// Each of these returns false if there's no room.
+fn Site.write_in_floor(edit self, piece: [(Int, Int)], digits: Str) -> Bool {
+  (y, x) = piece.first_where(((row, start)) => {
+    fits = every column in start..start + digits.size {
+      piece.has((row, column)) and @cells[row][column].character == '_'
+    }
+
+    fits and (piece.has((row, start - 1)) or piece.has((row, start + digits.size)))
+  }) else return false
+
+  for step, digit in digits.bytes { @cells[y][x + step].character = Char(digit) }
+  true
+}
+
+fn Site.write_below(edit self, piece: [(Int, Int)], digits: Str) -> Bool {
+  y = piece.map(spot => spot.0).max() else return false
+  last_marks = piece.filter(spot => spot.0 == y).map(spot => spot.1)
+  if last_marks.any(x => @cells[y][x].character == '_') { return false }
+
+  var starts = last_marks.flat_map(x => List.filled_by(digits.size, step => x - step))
+  @rng.shuffle(edit starts)
+  start = starts.first_where(x => @has_room_below(piece, y, x, x + digits.size)) else return false
+  for step, digit in digits.bytes {
+    @cells[y + 1][start + step] = Drawn { ..air, character: Char(digit) }
+  }
+
+  true
+}
+
+// A number goes under no other edge's side, and mustn't join a floor or another number.
+fn Site.has_room_below(self, piece: [(Int, Int)], y: Int, start: Int, end: Int) -> Bool {
+  0 <= start
+    and end <= width
+    and not @has_one_of(`[\_0123456789`, y + 1, start - 1)
+    and not @has_one_of(`]/_0123456789`, y + 1, end)
+    and every x in start..end {
+      not @has_one_of(`[\_/]0123456789`, y + 1, x)
+        and (piece.has((y, x)) or not @has_one_of(`[\/]`, y, x))
+    }
+}
+
+fn Site.has_one_of(self, characters: Str, y: Int, x: Int) -> Bool {
+  0 <= x < width and characters.contains("{@cells[y][x].character}")
+}
+
 // Numbers what's left of each edge. A scrap with no room for a number is rubbed out.
 fn Site.number_edges(edit self) {
   for event, line in copy @lines {
     :pit(number) = @history[event] else panic("only a pit has an edge")
     pieces = line.split_where(((y, x)) => not @shows(event, y, x)).map(piece => copy piece)
     for piece in pieces {
-      floor = piece.first_where(((y, x)) => {
-        @cells[y][x].character == '_' and (piece.has((y, x - 1)) or piece.has((y, x + 1)))
-      })
-
-      if floor is some((y, x)) {
-        @cells[y][x].character = Char("{number}"[0])
-      } else {
-        for (y, x) in piece { @cells[y][x] = air }
-      }
+      if not @has_only_floors and @write_below(piece, "{number}") { continue }
+      if @write_in_floor(piece, "{number}") { continue }
+      for (y, x) in piece { @cells[y][x] = air }
     }
   }
 }
 
-fn made_up_site(seed: u64, has_gaps: Bool) -> Site {
-  var site = Site { rng: random.new(seed) }
+fn made_up_site(seed: u64, has_gaps: Bool, has_only_floors: Bool) -> Site {
+  var site = Site { rng: random.new(seed), has_only_floors }
   for _ in 0..4 { site.lay_layer() }
   for _ in 0..8 {
     if site.rng.below(4) == 0 { site.lay_layer() } else { site.dig_pit() }
@@ -184,8 +242,8 @@ fn Site.misreading(self) -> Text? {
 }
 
 // Where pits touch, a wall with no gaps may be refused, but never misread.
-fn is_read_truly(seed: u64, has_gaps: Bool) -> Bool {
-  site = made_up_site(seed, has_gaps)
+fn is_read_truly(seed: u64, has_gaps: Bool, has_only_floors: Bool = true) -> Bool {
+  site = made_up_site(seed, has_gaps, has_only_floors)
   misreading = site.misreading() catch EdgeError(e) {
     expect not has_gaps and e is :fork(_) | :two_numbers(_, _, _) | :no_number(_)
     return false
@@ -195,16 +253,17 @@ fn is_read_truly(seed: u64, has_gaps: Bool) -> Bool {
   true
 }
 
-test "a wall is read as its history made it" (seed: u64, has_gaps: Bool) {
-  _ = is_read_truly(seed, has_gaps)
+test "a wall is read as its history made it" (seed: u64, has_gaps: Bool, has_only_floors: Bool) {
+  _ = is_read_truly(seed, has_gaps, has_only_floors)
 }
 
 test "every wall with gaps is read, and so are most without" {
   set_time_limit(120s)
+  has_only_floors = each(true, false)
   var read_without_gaps = 0
   for seed in 0..2000 {
-    expect is_read_truly(u64(seed), true)
-    if is_read_truly(u64(seed), false) { read_without_gaps += 1 }
+    expect is_read_truly(u64(seed), true, has_only_floors)
+    if is_read_truly(u64(seed), false, has_only_floors) { read_without_gaps += 1 }
   }
 
   expect read_without_gaps > 1500

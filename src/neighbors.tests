@@ -1,0 +1,88 @@
+// Draws a pointed cut next to another cut in every position, however crowded their numbers are.
+import ./drawing { Drawing }
+import ./edges { EdgeError, trace_edges }
+
+// # is a digit of the cut's number.
+const pointed_cuts: List<List<Text>> = [
+  [`\/`],
+  [`\  /`, ` \/ `],
+  [`\/`, `# `],
+  [`[]`, ` ##`],
+  [` \]`, `## `],
+  [` [/ `, `####`],
+  [`\  /`, ` \/ `, `  ##`],
+  [`\    /`, ` \  / `, `  \/  `, `  #   `],
+  [`\#_ /`, `   []`],
+]
+
+const other_cuts: List<List<Text>> = [
+  [`[  ]`, `[##]`],
+  [`\    /`, ` \##/ `],
+  [` [ ] `, `## ##`],
+  [` \   / `, `### ###`],
+]
+
+// A character of a cut, at its row and column.
+type Ink = Map<(Int, Int), Char>
+
+fn ink_of(cut: [Text], digit: Char, top: Int, left: Int) -> Ink {
+  var ink = Ink()
+  for y, row in cut {
+    for x, character in row.char_list() {
+      if character != ' ' {
+        ink[(top + y, left + x)] = if character == '#' { digit } else { character }
+      }
+    }
+  }
+
+  ink
+}
+
+fn wall_text(first: Ink, second: Ink) -> Text {
+  rows = List.filled_by(10, y => {
+    List.filled_by(20, x => "{first.get((y, x)) else second.get((y, x)) else 'A'}").join("")
+  })
+
+  rows.join("\n")
+}
+
+// Whether the two come no closer than `gap` empty cells.
+fn are_apart(first: Ink, second: Ink, gap: Int) -> Bool {
+  first.all(
+    (spot, _) => second.all(
+      (other, _) => max((spot.0 - other.0).abs(), (spot.1 - other.1).abs()) > gap
+    )
+  )
+}
+
+fn number_in(ink: Ink) -> Int? {
+  ink.values().filter(character => character.is_digit()).map(digit => "{digit}").join("").to_int()
+}
+
+fn expect_own_number(pointed: Ink, neighbor: Ink, are_both_numbered: Bool) {
+  text = wall_text(pointed, neighbor)
+  edges = trace_edges(Drawing.read(text)) catch EdgeError(e) {
+    if are_both_numbered and are_apart(pointed, neighbor, 1) {
+      expect "{e.message()} in\n{text}" == ""
+    }
+
+    return
+  }
+
+  for spot, edge in edges {
+    if pointed.has(spot) { expect (text, some(edge.pit)) == (text, number_in(pointed)) }
+  }
+}
+
+test "a pointed cut is read if it stands clear, and never takes its neighbor's number" {
+  set_time_limit(120s)
+  pointed = ink_of(each(pointed_cuts), '1', 3, 7)
+  cut = each(pointed_cuts + other_cuts)
+  for top in 0..7 {
+    for left in 0..14 {
+      neighbor = ink_of(cut, '2', top, left)
+      are_both_numbered = number_in(pointed) is not none and cut.any(row => row.contains("#"))
+      if are_apart(pointed, neighbor, 0) { expect_own_number(pointed, neighbor, are_both_numbered) }
+    }
+  }
+}
