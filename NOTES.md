@@ -5,6 +5,9 @@
   is inside the pit, and each edge carries its pit's number, so that pits can cut one another.
 - **Is a letter in two separate patches one deposit?** Here it is, since a pit splits a layer in two.
 - **What if the drawing contradicts itself?** Here it's refused, and the contacts at fault are named.
+- **Whose is a number that's under a pointed cut and another edge too,** as `12` is under the middle
+  of `\/\/`? Any digit under a point numbers it, but that could give it another pit's number (rule 9).
+  Here the drawing is refused.
 
 ## Rules that must always hold
 1. A deposit that lies on another is later than it.
@@ -14,11 +17,14 @@
 5. No deposit's earliest date precedes that of a find within it, or of a deposit known to be older.
 6. Every date comes from a real find, in that deposit or an older one.
 7. A drawing that contradicts itself, or a find that can't be placed, is refused and never guessed at.
+8. A cut that's drawn and numbered as the README says is read, whether it ends in a floor, in a point
+   or at the bottom of the dig.
+9. A pointed cut never takes another pit's number, and is refused if it has none of its own.
 
 ## Other rules
 - A pit has its own row and date in the sequence, but holds no finds.
 - Two pits whose edges touch are ordered by that only if both edges agree that one is inside the other.
-- A number that stands under a side, and not in a floor, shows no contact.
+- A number that stands under a side or a point, and not in a floor, shows no contact.
 - If finds tie for a unit's date, its own is named before an older unit's.
 - A find with no object or no year is refused. There's no year 0, and a minus sign isn't read as BC.
 - Only the first mistake in the input is reported, and then no table is printed.

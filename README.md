@@ -70,6 +70,10 @@ A pit's edge is a line of these marks. Whatever is between its two sides is its 
 
 - Write the pit's number in its floor, as in `\__12__/`. If a side has no floor, write the number
   directly under its last mark. If a later pit has split the edge, number each piece.
+- Where the two sides meet in a point (`\/`, `\]`, `[/` or `[]`), the cut ends, and one number in the
+  next row does for both. Any of its digits may be under either mark, but none under another edge's side.
+- A number is part of a floor if it has `_`, `[` or `\` just to its left, or `_`, `]` or `/` just to
+  its right. It then belongs to that floor alone, even if a point or a side stands over it.
 - A side moves by at most one column from row to row. For a gentler slope, use ledges.
 - If two left sides or two right sides touch, it's unclear which goes on, and the drawing is refused.
   Put a `.` in place of the older pit's mark there.
@@ -78,6 +82,16 @@ A pit's edge is a line of these marks. Whatever is between its two sides is its 
 A\_FFFFFFF_/AA[GG]AAA[HHH]A
 BBB\_1___/BBB[GGGG]BB[HHH]B
 CCCCCCCCCCCCC[__2_]CC3HHH3C
+```
+
+A V-shaped ditch and a stake-hole both come to a point:
+
+```
+AAAAAAAAAAAAAA
+B\FFFF/BB[H]BB
+CC\GG/CCC[/CCC
+DDD\/DDDD5DDDD
+DDDD4DDDDDDDDD
 ```
 
 ## Listing finds
@@ -99,4 +113,5 @@ Checked on every run: each unit is listed above those that it has a link to.
 Only tested: reading both files, tracing which pit a mark belongs to, going through the drawing for
 its contacts, fill that touches no edge, edges that touch each other, reporting contradictions, and
 printing the table. The tests compare the whole report with a slow model on walls of layers, and read
-thousands of made-up sites with pits, whose true history is known.
+thousands of made-up sites, whose true history is known, with pits that end in a floor, in a point or
+at the bottom of the dig. They also try a pointed cut in every position beside a few other cuts.

@@ -29,6 +29,11 @@ test "a layer over a slope seals the pit" {
   expect links_in_rows([`A.B`, `\1/`]) == "A>pit 1, B>pit 1"
 }
 
+test "a pointed cut is ordered by its sides, and its number shows no contact" {
+  expect links_in_rows([`A[FG]B`, `.C\/D.`, `..1E..`, `..H...`])
+    == "F>pit 1, G>pit 1, pit 1>A, pit 1>B, pit 1>C, pit 1>D, pit 1>E"
+}
+
 test "the ground that overhangs a pit was cut by it" {
   expect links_in_rows([`A[F]A`, `[FFF]`, `[_1_]`]) == "F>pit 1, pit 1>A"
 }

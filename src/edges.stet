@@ -1,7 +1,8 @@
 // Joins the edge marks of a drawing into lines, and finds which pit each line belongs to.
 //
-// A line runs down a pit's left side, along its floor and up its right side. Each has to carry one
-// pit's number, so a line that's broken, or that runs into another, is refused and not misread.
+// A line runs down a pit's left side, along its floor and up its right side. Where the sides meet
+// with no floor between them, it comes to a point. Each line has to carry one pit's number, so one
+// that's broken, or that runs into another, is refused and not misread.
 import graph { UnionFind }
 import ./drawing { Cell, Drawing, Mark, Place, Side }
 
@@ -14,6 +15,7 @@ pub type EdgeError =
   | no_number(Place)
   | fork(Place)
   | two_numbers(Place, Int, Int)
+  | shared_number(Place)
   | stray_number(Place)
   | number_too_large(Place)
 
@@ -23,6 +25,8 @@ pub fn EdgeError.message(self) -> Text {
     :fork(place) => "{place}: the edge forks below here, so leave a gap in the older pit's edge"
     :two_numbers(place, first, second) =>
       "{place}: pit {second}'s edge runs into pit {first}'s, so leave a gap in the older one"
+    :shared_number(place) =>
+      "{place}: this number is under both a pointed cut and another edge, so give each its own"
     :stray_number(place) => "{place}: this number isn't on a pit's edge"
     :number_too_large(place) => "{place}: this number is too large"
   }
@@ -41,6 +45,11 @@ fn joins_right(wall: Drawing, y: Int, x: Int) -> Bool {
   (is_floor(cell) or side_of(cell) == :left) and (is_floor(next) or side_of(next) == :right)
 }
 
+// Whether this cell and the one on its right are two sides that meet.
+fn starts_point(wall: Drawing, y: Int, x: Int) -> Bool {
+  side_of(wall.at(y, x)) == :left and side_of(wall.at(y, x + 1)) == :right
+}
+
 type Tracer {
   wall: read Drawing,
   ids: Map<(Int, Int), Size> = Map(),  // of each mark and digit, for `lines`
@@ -48,6 +57,7 @@ type Tracer {
   numbers: List<(Spot, Int)> = [],     // each with the spot of its first digit
   cut_floors: List<(Spot, Int)> = [],  // each with the column of the side that's below its end
   tags: Set<(Int, Int)> = Set(),       // the digits of the numbers that aren't part of a floor
+  points: Set<(Int, Int)> = Set(),     // both marks of each point
 }
 
 fn Tracer.id(edit self, spot: (Int, Int)) -> Size { @ids.get_or_insert(spot, @ids.size) }
@@ -74,7 +84,11 @@ fn Tracer.read_number(edit self, y: Size, start: Size) {
 
 fn Tracer.join_along_row(edit self, y: Size) {
   for x in 0..@wall.rows[y].cells.size {
-    if joins_right(@wall, y, x) { @join((y, x), (y, x + 1)) }
+    if joins_right(@wall, y, x) {
+      @join((y, x), (y, x + 1))
+      if starts_point(@wall, y, x) { @points.extend([(y, x), (y, x + 1)]) }
+    }
+
     if @wall.at(y, x) is :digit(_) and @wall.at(y, x - 1) is not :digit(_) { @read_number(y, x) }
   }
 }
@@ -111,6 +125,41 @@ fn Tracer.join_to_next_row(edit self, side: Side, y: Size) {
   }
 }
 
+// The line that could take a tag's digit from the row above. If that's a side that could also go on
+// past the tag, it's the line that the side would go on to.
+fn Tracer.line_over_tag(edit self, y: Int, x: Int) -> Size? {
+  if @points.has((y - 1, x)) { return @line_at((y - 1, x)) }
+  side = try side_of(@wall.at(y - 1, x))
+  if not @steps_down(side, y - 1, x).has(x) { return none }
+  onward = x + side.inward
+  @line_at(if side_of(@wall.at(y, onward)) == side { (y, onward) } else { (y - 1, x) })
+}
+
+// A number that's under a pointed cut and another edge too might be the other pit's.
+fn Tracer.check_shared_tags(edit self) {
+  var pointed_lines = Set<Size>()
+  for spot in copy @points { pointed_lines.add(@line_at(spot)) }
+  for ((y, start), _) in copy @numbers {
+    var lines = Set<Size>(), x: Int = start
+    while @tags.has((y, x)) {
+      if @line_over_tag(y, x) is some(line) { lines.add(line) }
+      x += 1
+    }
+
+    if lines.size > 1 and lines.any(line => pointed_lines.has(line)) {
+      fail EdgeError.shared_number(@wall.place(y, start))
+    }
+  }
+}
+
+// This comes after the sides are traced, since joining a shared number would hide that it's shared.
+fn Tracer.number_points(edit self) {
+  @check_shared_tags()
+  for (y, x) in copy @points {
+    if @tags.has((y + 1, x)) { @join((y, x), (y + 1, x)) }
+  }
+}
+
 // The side below a floor that was cut off has to have a number further down. Otherwise it might
 // be that floor's own side, and the floor a ledge.
 fn Tracer.check_cut_floors(edit self) {
@@ -142,6 +191,7 @@ pub fn trace_edges(wall: Drawing) -> Map<Spot, Edge> {
     for side in Side.all { tracer.join_to_next_row(side, y) }
   }
 
+  tracer.number_points()
   tracer.check_cut_floors()
   pits = tracer.pits_by_line()
   var edges = Map<Spot, Edge>(), drawn_lines = Set<Size>()

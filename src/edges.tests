@@ -45,6 +45,32 @@ test "a side with no floor takes the number below it" {
   expect traced([`\  `, ` \ `, ` 7 `]) == ["7..", ".7.", "..."]
 }
 
+test "a point takes a number that has any digit under either mark" {
+  point = each(` \/ `, ` \] `, ` [/ `, ` [] `)
+  expect traced([point, each(` 7  `, `  7 `, `07  `, ` 07 `, `  07`, `0007`)]) == [".77.", "...."]
+  expect refusal([point, each(`7   `, `   7`, `_7  `, ` [7]`, ` \7/`)])
+    == `line 1, column 2: this edge isn't joined to a pit's number, as in \_1_/ or [_1_]`
+}
+
+test "points that touch keep their own numbers" {
+  expect traced([`\/\/`, `1  2`]) == ["1122", "...."]
+  expect traced([`\/`, `1 `, `\/`, ` 2`]) == ["11", "..", "22", ".."]
+}
+
+test "a point may be numbered on a ledge too, but not differently" {
+  expect traced([`\1  /`, `  \/ `, `  1  `]) == ["11..1", "..11.", "....."]
+  expect refusal([`\1  /`, `  \/ `, `  2  `])
+    == "line 3, column 3: pit 2's edge runs into pit 1's, so leave a gap in the older one"
+}
+
+test "a pointed cut shares a number only with its own edge" {
+  shared = "this number is under both a pointed cut and another edge, so give each its own"
+  expect refusal([`\/\/`, ` 12 `]) == "line 2, column 2: {shared}"
+  expect refusal([` [ ]\/`, `12 12 `]) == "line 2, column 4: {shared}"
+  expect refusal([` [ ]\  /`, `12 12\/ `, `     3  `]) == "line 2, column 4: {shared}"
+  expect traced([`\  _  /`, ` \/ \/ `, `  007  `]) == ["7..7..7", ".77.77.", "......."]
+}
+
 test refusal {
   [`\_/`]                   => `line 1, column 1: this edge isn't joined to a pit's number, as in \_1_/ or [_1_]`
   [`\1_ _/`]                => `line 1, column 5: this edge isn't joined to a pit's number, as in \_1_/ or [_1_]`
