@@ -52,6 +52,19 @@ test "a point takes a number that has any digit under either mark" {
     == `line 1, column 2: this edge isn't joined to a pit's number, as in \_1_/ or [_1_]`
 }
 
+test "a thin stake-hole goes on down to its point" {
+  expect traced([`[ ]`, ` []`, ` []`, each(` []`, ` \/`), `  7`])
+    == ["7.7", ".77", ".77", ".77", "..."]
+  expect traced([`[  []  ]`, `[_1[]1_]`, `   \/   `, `   2    `])
+    == ["1..22..1", "11122111", "...22...", "........"]
+}
+
+test "a point with no number doesn't take that of a cut below it" {
+  unnumbered = `line 1, column 1: this edge isn't joined to a pit's number, as in \_1_/ or [_1_]`
+  expect refusal([each(`\/`, `\]`, `[/`), each(`\/`, `[]`), `1 `]) == unnumbered
+  expect refusal([each(`\/`, `[]`), `[ ]`, `[1]`]) == unnumbered
+}
+
 test "points that touch keep their own numbers" {
   expect traced([`\/\/`, `1  2`]) == ["1122", "...."]
   expect traced([`\/`, `1 `, `\/`, ` 2`]) == ["11", "..", "22", ".."]
