@@ -85,9 +85,16 @@ fn Site.dig_pit(edit self) {
   right_side = right_marks.map(((y, inset, mark)) => (y, right - inset, mirrored(mark)))
   inner_left = Map.of(left_side, ((y, x, _)) => (y, x))
   inner_right = Map.of(right_side, ((y, x, _)) => (y, x))
-  if inner_left.any((y, x) => inner_right[y] - x < 2 and not (ending == :point and y == bottom)) {
-    return
+
+  // The sides of a thin stake-hole may run straight down together, until they reach its point.
+  var last_wide_row = bottom
+  while ending == :point
+      and inner_left.get(last_wide_row) == inner_left[bottom]
+      and inner_right.get(last_wide_row) == inner_right[bottom] {
+    last_wide_row -= 1
   }
+
+  if inner_left.any((y, x) => y <= last_wide_row and inner_right[y] - x < 2) { return }
 
   floor = List.filled_by(inner_right[bottom] - inner_left[bottom] - 1, step => {
     (bottom, inner_left[bottom] + 1 + step, '_')
