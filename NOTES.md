@@ -8,6 +8,8 @@
 - **Whose is a number that's under a pointed cut and another edge too,** as `12` is under the middle
   of `\/\/`? Any digit under a point numbers it, but that could give it another pit's number (rule 9).
   Here the drawing is refused.
+- **Is `[]` directly over a numbered point a cut of its own?** Here it's the upper part of the same
+  thin stake-hole (rule 8). A second cut that's drawn just so, with no number, can't be told from that.
 
 ## Rules that must always hold
 1. A deposit that lies on another is later than it.

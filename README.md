@@ -72,6 +72,7 @@ A pit's edge is a line of these marks. Whatever is between its two sides is its 
   directly under its last mark. If a later pit has split the edge, number each piece.
 - Where the two sides meet in a point (`\/`, `\]`, `[/` or `[]`), the cut ends, and one number in the
   next row does for both. Any of its digits may be under either mark, but none under another edge's side.
+- A thin stake-hole may be `[]` for several rows, straight down to its numbered point.
 - A number is part of a floor if it has `_`, `[` or `\` just to its left, or `_`, `]` or `/` just to
   its right. It then belongs to that floor alone, even if a point or a side stands over it.
 - A side moves by at most one column from row to row. For a gentler slope, use ledges.
@@ -84,14 +85,14 @@ BBB\_1___/BBB[GGGG]BB[HHH]B
 CCCCCCCCCCCCC[__2_]CC3HHH3C
 ```
 
-A V-shaped ditch and a stake-hole both come to a point:
+This V-shaped ditch and these two stake-holes all come to a point:
 
 ```
-AAAAAAAAAAAAAA
-B\FFFF/BB[H]BB
-CC\GG/CCC[/CCC
-DDD\/DDDD5DDDD
-DDDD4DDDDDDDDD
+AAAAAAAAAAAAAAAAAA
+B\FFFF/BB[H]BB[J]B
+CC\GG/CCC[/CCC[]CC
+DDD\/DDDD5DDDD\/DD
+DDDD4DDDDDDDDD6DDD
 ```
 
 ## Listing finds

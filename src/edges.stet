@@ -58,6 +58,7 @@ type Tracer {
   cut_floors: List<(Spot, Int)> = [],  // each with the column of the side that's below its end
   tags: Set<(Int, Int)> = Set(),       // the digits of the numbers that aren't part of a floor
   points: Set<(Int, Int)> = Set(),     // both marks of each point
+  shafts: Set<(Int, Int)> = Set(),     // those of them that go on down: see `find_shafts`
 }
 
 fn Tracer.id(edit self, spot: (Int, Int)) -> Size { @ids.get_or_insert(spot, @ids.size) }
@@ -93,11 +94,29 @@ fn Tracer.join_along_row(edit self, y: Size) {
   }
 }
 
+// A thin stake-hole's upright sides run down together to its numbered point. Any other sides end
+// where they meet, since what's below them may be another pit's.
+fn Tracer.find_shafts(edit self) {
+  for (y, x) in copy @points {
+    if not starts_point(@wall, y, x) { continue }
+    if not @tags.has((y + 1, x)) and not @tags.has((y + 1, x + 1)) { continue }
+    var row = y - 1
+    while @wall.at(row, x) is :mark(:left_wall) and @wall.at(row, x + 1) is :mark(:right_wall) {
+      @shafts.extend([(row, x), (row, x + 1)])
+      row -= 1
+    }
+  }
+}
+
 // The columns in the next row where this side could go on, from a mark of its own or from a ledge.
 fn Tracer.steps_down(self, side: Side, y: Int, x: Int) -> List<Int> {
   cell = @wall.at(y, x)
   inward = x + side.inward
-  if joins_right(@wall, y, min(x, inward)) or @tags.has((y, x)) { return [] }
+  if joins_right(@wall, y, min(x, inward)) {
+    return if @shafts.has((y, x)) { [x] } else { [] }
+  }
+
+  if @tags.has((y, x)) { return [] }
   if is_floor(cell) {
     return [inward].filter(column => side_of(@wall.at(y + 1, column)) == side)
   }
@@ -187,6 +206,7 @@ fn Tracer.pits_by_line(edit self) -> Map<Size, Int> {
 pub fn trace_edges(wall: Drawing) -> Map<Spot, Edge> {
   var tracer = Tracer { wall }
   for y in 0..wall.rows.size { tracer.join_along_row(y) }
+  tracer.find_shafts()
   for y in 0..wall.rows.size {
     for side in Side.all { tracer.join_to_next_row(side, y) }
   }

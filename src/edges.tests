@@ -65,6 +65,11 @@ test "a point with no number doesn't take that of a cut below it" {
   expect refusal([each(`\/`, `[]`), `[ ]`, `[1]`]) == unnumbered
 }
 
+test "a point with no number doesn't take that of a cut above it" {
+  expect refusal([`\1_ /`, `   []`, `   \/`])
+    == `line 3, column 4: this edge isn't joined to a pit's number, as in \_1_/ or [_1_]`
+}
+
 test "points that touch keep their own numbers" {
   expect traced([`\/\/`, `1  2`]) == ["1122", "...."]
   expect traced([`\/`, `1 `, `\/`, ` 2`]) == ["11", "..", "22", ".."]

@@ -185,6 +185,16 @@ fn Site.has_one_of(self, characters: Str, y: Int, x: Int) -> Bool {
   0 <= x < width and characters.contains("{@cells[y][x].character}")
 }
 
+// A thin stake-hole has to be numbered under its point, so a ledge won't do.
+fn Site.is_thin(self, piece: [(Int, Int)]) -> Bool {
+  piece.any(((y, x)) => {
+    piece.has((y, x + 1))
+      and piece.has((y + 1, x))
+      and @has_one_of("[", y, x)
+      and @has_one_of("]", y, x + 1)
+  })
+}
+
 // Numbers what's left of each edge. A scrap with no room for a number is rubbed out.
 fn Site.number_edges(edit self) {
   for event, line in copy @lines {
@@ -192,7 +202,7 @@ fn Site.number_edges(edit self) {
     pieces = line.split_where(((y, x)) => not @shows(event, y, x)).map(piece => copy piece)
     for piece in pieces {
       if not @has_only_floors and @write_below(piece, "{number}") { continue }
-      if @write_in_floor(piece, "{number}") { continue }
+      if not @is_thin(piece) and @write_in_floor(piece, "{number}") { continue }
       for (y, x) in piece { @cells[y][x] = air }
     }
   }
@@ -274,6 +284,10 @@ test "every wall with gaps is read, and so are most without" {
   }
 
   expect read_without_gaps > 1500
+}
+
+test "a wall is read when a thin stake-hole has no room for its number, and is rubbed out" {
+  expect is_read_truly(223136, true, has_only_floors: false)
 }
 
 // Earlier ways of tracing gave a mark of these walls to the wrong pit.
