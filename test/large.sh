@@ -22,3 +22,18 @@ test "$(grep -c '^pit [0-9]*  1 BC  *flint in C  B$' out)" -eq 10000
 
 # The fill's long list of pits mustn't pad every other row.
 test "$(wc -c < out)" -lt 1000000
+
+# 10,000 pointed ditches side by side, each with its own number.
+awk 'function row(pattern,   pit, text) {
+  for (pit = 10001; pit <= 20000; pit++) {
+    text = pattern
+    sub(/#/, pit, text)
+    printf "%s", text
+  }
+  print ""
+}
+BEGIN { row("AAAAAA"); row("B\\FF/B"); row("BB\\/BB"); row("B#") }' > wall
+
+"$PROGRAM" wall > out
+test "$(wc -l < out)" -eq 10004
+test "$(grep -c '^pit [0-9]*  B$' out)" -eq 10000
