@@ -19,6 +19,23 @@ pub data Contacts {
   links: Map<Link, Place> = Map(),  // each with the first place that shows it
 }
 
+// Whether at most `length` contacts lead from `later` down to `older`, one after another.
+pub spec fn Contacts.has_chain(self, later: Unit, older: Unit, length: Int) -> Bool {
+  decreases length
+
+  length > 0
+    and (@links.has(Link { later, older }) or any middle: Unit {
+      @has_chain(later, middle, length - 1) and @links.has(Link { later: middle, older })
+    })
+}
+
+pub spec data Chain { length: Int }
+
+// Whether it follows from the contacts that one unit is later than another.
+pub spec fn Contacts.shows_after(self, later: Unit, older: Unit) -> Bool {
+  any chain: Chain { @has_chain(later, older, chain.length) }
+}
+
 // What a cell shows, once the edges are traced.
 type Feature = soil(Char) | edge(Edge)
 
