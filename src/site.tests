@@ -1,12 +1,19 @@
 // Makes up a site's history, draws its wall, and checks what's read against what happened.
+import arrays
+import graph
 import random
+import unicode
 import ./contacts { Contacts, Link, Unit }
 import ./drawing { Drawing }
 import ./edges { EdgeError, trace_edges }
 
 const width = 30
 const height = 12
-const letters = "ABCDEFGHIJKLMNOPQRSTUVWXYZabcdefghijklmnopqrstuvwxyz"
+
+// A to Z, then a to z, and then accented letters.
+const letters = List
+  .filled_by(0x180, code => Char.of(u32(code)) else '.')
+  .filter(character => unicode.is_letter(character))
 
 // `event` is the position in the history of the deposit or pit that made this cell.
 data Drawn { character: Char, event: Int }
@@ -16,9 +23,17 @@ const air = Drawn { character: '.', event: -1 }
 // How a pit ends. An open one goes on below the bottom of the dig.
 type Ending = floor | point | open
 
+// What a site may have in it. An option that's off draws no random numbers, so that a seed in a
+// test gives the same site after another option is added.
+data Style {
+  has_gaps: Bool = false,            // between the edges of pits that touch
+  has_every_ending: Bool = false,    // and not only floors
+  has_split_deposits: Bool = false,  // layers and fills that lie side by side
+}
+
 type Site {
   rng: random.Rng,
-  has_only_floors: Bool,
+  style: Style,
   cells: List<List<Drawn>> = List.filled(height + 1, List.filled(width, air)),  // a row for numbers
   surface: Int = height,  // the top row that has ground
   history: List<Unit> = [],
@@ -26,15 +41,27 @@ type Site {
 }
 
 fn Site.new_deposit(edit self) -> Drawn {
-  letter = Char(letters[@history.count(unit => unit is :deposit(_))])
+  letter = letters[@history.count(unit => unit is :deposit(_))]
   @history.push(:deposit(letter))
   Drawn { character: letter, event: @history.size - 1 }
 }
 
+// A row of new soil. It may be up to three deposits, which meet between the two columns.
+fn Site.new_band(edit self, left: Int, right: Int) -> List<Drawn> {
+  var band = List.filled(width, @new_deposit())
+  if not @style.has_split_deposits { return band }
+  for _ in 0..@rng.below(3) {
+    deposit = @new_deposit()
+    for x in left + @rng.below(max(right - left, 1))..width { band[x] = deposit }
+  }
+
+  band
+}
+
 fn Site.lay_layer(edit self) {
   @surface -= 1
-  layer = @new_deposit()
-  @cells[@surface] = List.filled(width, layer)
+  layer = @new_band(0, width)
+  @cells[@surface] = layer
 }
 
 // The marks of one side from the rim down, as (row, steps inward, character of a left side).
@@ -66,7 +93,7 @@ table mirrored(character: Char) -> Char {
 }
 
 fn Site.dig_pit(edit self) {
-  ending = if @has_only_floors { Ending.floor } else { Ending.all[@rng.below(Ending.all.size)] }
+  ending = if @style.has_every_ending { Ending.all[@rng.below(Ending.all.size)] } else { :floor }
   depth = if ending == :open {
     height - @surface
   } else {
@@ -111,10 +138,10 @@ fn Site.dig_pit(edit self) {
   }
 
   // The fill of an open pit takes the place of its floor.
-  var fill = air
+  var fill = List<Drawn>()
   for y in reverse @surface..if ending == :open { height } else { bottom } {
-    if fill == air or @rng.below(3) == 0 { fill = @new_deposit() }
-    for x in max(inner_left[y] + 1, 0)..min(inner_right[y], width) { @cells[y][x] = fill }
+    if fill.is_empty() or @rng.below(3) == 0 { fill = @new_band(left, right) }
+    for x in max(inner_left[y] + 1, 0)..min(inner_right[y], width) { @cells[y][x] = fill[x] }
   }
 }
 
@@ -182,7 +209,7 @@ fn Site.has_room_below(self, piece: [(Int, Int)], y: Int, start: Int, end: Int) 
 }
 
 fn Site.has_one_of(self, characters: Str, y: Int, x: Int) -> Bool {
-  0 <= x < width and characters.contains("{@cells[y][x].character}")
+  0 <= x < width and characters.chars.has(@cells[y][x].character)
 }
 
 // A thin stake-hole has to be numbered under its point, so a ledge won't do.
@@ -201,27 +228,79 @@ fn Site.number_edges(edit self) {
     :pit(number) = @history[event] else panic("only a pit has an edge")
     pieces = line.split_where(((y, x)) => not @shows(event, y, x)).map(piece => copy piece)
     for piece in pieces {
-      if not @has_only_floors and @write_below(piece, "{number}") { continue }
+      if @style.has_every_ending and @write_below(piece, "{number}") { continue }
       if not @is_thin(piece) and @write_in_floor(piece, "{number}") { continue }
       for (y, x) in piece { @cells[y][x] = air }
     }
   }
 }
 
-fn made_up_site(seed: u64, has_gaps: Bool, has_only_floors: Bool) -> Site {
-  var site = Site { rng: random.new(seed), has_only_floors }
+fn made_up_site(seed: u64, style: Style) -> Site {
+  var site = Site { rng: random.new(seed), style }
   for _ in 0..4 { site.lay_layer() }
   for _ in 0..8 {
     if site.rng.below(4) == 0 { site.lay_layer() } else { site.dig_pit() }
   }
 
-  if has_gaps { site.leave_gaps() }
+  if style.has_gaps { site.leave_gaps() }
   site.number_edges()
   site
 }
 
 fn Site.text(self) -> Text {
   @cells.map(row => row.map(cell => "{cell.character}").join("")).join("\n")
+}
+
+// The event that a cell is evidence of. Air isn't, and nor is a number that's not in a floor.
+fn Site.event_at(self, y: Int, x: Int) -> Size? {
+  if y < height and x < width { Size.of(@cells[y][x].event) } else { none }
+}
+
+// The pairs of events that the wall puts in order. It's the history that says which is the later.
+fn Site.true_links(self) -> Set<Link> {
+  var pairs = Set<(Size?, Size?)>()
+  for y in 0..height {
+    for x in 0..width {
+      event = @event_at(y, x) else continue
+      if @is_contact_with_right(y, x) { pairs.add((event, @event_at(y, x + 1))) }
+      if @is_contact_with_below(y, x) { pairs.add((event, @event_at(y + 1, x))) }
+      for column in x + 1..(@far_side(y, x) else x) { pairs.add((event, @event_at(y, column))) }
+    }
+  }
+
+  Set.of(pairs.filter_map(((first, second)) => @link_by_history(try first, try second)))
+}
+
+// A side orders what's beside it, unless that's a floor or a side that faces the other way.
+fn Site.is_contact_with_right(self, y: Int, x: Int) -> Bool {
+  [has_left, has_right, has_floor] = arrays.map([`[\`, `]/`, `_0123456789`], marks => {
+    @has_one_of(marks, y, x) or @has_one_of(marks, y, x + 1)
+  })
+
+  has_left != has_right and not has_floor
+}
+
+// Anything orders what's under it, unless either is an upright side.
+fn Site.is_contact_with_below(self, y: Int, x: Int) -> Bool {
+  not @has_one_of("[]", y, x) and not @has_one_of("[]", y + 1, x)
+}
+
+fn Site.link_by_history(self, first: Size, second: Size) -> Link? {
+  if first == second { return none }
+  Link { later: @history[max(first, second)], older: @history[min(first, second)] }
+}
+
+// If this cell is a pit's left side, the column where the same row shows its right side.
+fn Site.far_side(self, y: Int, x: Int) -> Int? {
+  if not @has_one_of(`[\`, y, x) { return none }
+  @cells[y].find_where(cell => cell.event == @cells[y][x].event and cell.character is ']' | '/')
+}
+
+fn older_units(links: [Link], unit: Unit) -> Set<Unit> {
+  graph.reachable(
+    [unit],
+    later => links.filter(link => link.later == later).map(link => link.older),
+  )
 }
 
 // What the program gets wrong about this site, if anything.
@@ -237,6 +316,18 @@ fn Site.misreading(self) -> Text? {
     later = @history.find(link.later) else panic("every unit has a history")
     older = @history.find(link.older) else panic("every unit has a history")
     if later <= older { return "an order that's against history at {place}" }
+  }
+
+  true_links = @true_links()
+  for link, place in links {
+    if not true_links.has(link) { return "an order that the wall doesn't show at {place}" }
+  }
+
+  // What's in a pit that's inside another need only be linked to the inner one.
+  for link in true_links {
+    if not links.has(link) and not older_units(links.keys(), link.later).has(link.older) {
+      return "no order between {link.later.label()} and {link.older.label()}"
+    }
   }
 
   // A floor shows both what's over it and what's under it, and so does a side for left and right.
@@ -259,10 +350,10 @@ fn Site.misreading(self) -> Text? {
 }
 
 // Where pits touch, a wall with no gaps may be refused, but never misread.
-fn is_read_truly(seed: u64, has_gaps: Bool, has_only_floors: Bool = true) -> Bool {
-  site = made_up_site(seed, has_gaps, has_only_floors)
+fn is_read_truly(seed: u64, style: Style) -> Bool {
+  site = made_up_site(seed, style)
   misreading = site.misreading() catch EdgeError(e) {
-    expect not has_gaps and e is :fork(_) | :two_numbers(_, _, _) | :no_number(_)
+    expect not style.has_gaps and e is :fork(_) | :two_numbers(_, _, _) | :no_number(_)
     return false
   }
 
@@ -270,27 +361,32 @@ fn is_read_truly(seed: u64, has_gaps: Bool, has_only_floors: Bool = true) -> Boo
   true
 }
 
-test "a wall is read as its history made it" (seed: u64, has_gaps: Bool, has_only_floors: Bool) {
-  _ = is_read_truly(seed, has_gaps, has_only_floors)
+test "a wall is read as its history made it" (seed: u64, style: Style) {
+  _ = is_read_truly(seed, style)
 }
 
 test "every wall with gaps is read, and so are most without" {
   set_time_limit(120s)
-  has_only_floors = each(true, false)
+  style = each(
+    Style {},
+    Style { has_every_ending: true },
+    Style { has_every_ending: true, has_split_deposits: true },
+  )
+
   var read_without_gaps = 0
   for seed in 0..2000 {
-    expect is_read_truly(u64(seed), true, has_only_floors)
-    if is_read_truly(u64(seed), false, has_only_floors) { read_without_gaps += 1 }
+    expect is_read_truly(u64(seed), Style { ..style, has_gaps: true })
+    if is_read_truly(u64(seed), style) { read_without_gaps += 1 }
   }
 
   expect read_without_gaps > 1500
 }
 
 test "a wall is read when a thin stake-hole has no room for its number, and is rubbed out" {
-  expect is_read_truly(223136, true, has_only_floors: false)
+  expect is_read_truly(223136, Style { has_gaps: true, has_every_ending: true })
 }
 
 // Earlier ways of tracing gave a mark of these walls to the wrong pit.
 test "crowded junctions aren't misread" {
-  _ = is_read_truly(each(136, 557, 2047, 2299, 9387, 13747, 296535, 317183, 521499), false)
+  _ = is_read_truly(each(136, 557, 2047, 2299, 9387, 13747, 296535, 317183, 521499), Style {})
 }
