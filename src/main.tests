@@ -1,5 +1,8 @@
 // These tests run the real main on a simulated machine.
+import random
 import server/scenarios { CommandResult, run_command, write_file }
+import ./model { Century }
+import ./site { Style, made_up_site }
 
 fn with_wall(wall: Str, scene: fn()) {
   scenarios.run(main, autostart: false, files: [("wall", "{wall}")], scene)
@@ -169,6 +172,34 @@ test "a pointed cut with no number is refused, even over a floor's number" with 
     write_file("nested", [`AAAAAAAAAA`, `B[F\GG/F]B`, `B[FF\/FF]B`, `C[___1__]C`].join("\n"))
     expect run_command("nested") == refused(1, "nested: line 2, column 4: {complaint}")
   })
+}
+
+fn expect_site_as_modeled(seed: u64, style: Style, finds: [(u8, Century)]) {
+  // A wall with no gaps may be refused, and then has no table.
+  dug = made_up_site(seed, Style { ..style, has_gaps: true })
+  expected = dug.model(finds)
+  with_wall(dug.text(), () => {
+    write_file("finds", expected.register())
+    outcome = run_command("wall finds")
+    expect outcome.exit_code == 0 and outcome.stderr == ""
+    expected.expect_table(outcome.stdout)
+  })
+}
+
+test "the table for a wall with pits matches the model" (
+  seed: u64,
+  style: Style,
+  finds: List<(u8, Century)>,
+) with scenarios {
+  expect_site_as_modeled(seed, style, finds)
+}
+
+test "so it does with finds scattered through the whole site" with scenarios {
+  seed = u64(each(0..100))
+  var rng = random.new(seed)
+  centuries: List<Century> = [-3, -2, -1, 1, 2, 3]
+  finds = List.filled_by(8, _ => (u8(rng.below(256)), centuries[rng.below(centuries.size)]))
+  expect_site_as_modeled(seed, Style { has_every_ending: true, has_split_deposits: true }, finds)
 }
 
 table Ink     | character: Char {

@@ -1,104 +1,144 @@
 // Compares the whole report with a slow model that's written from the spec's words.
-import ./contacts { Contacts }
+import ./contacts { Contacts, Link, Unit }
 import ./drawing { Drawing }
 import ./finds { read_finds }
 import ./report
 import ./sequence { Contradiction, Sequence }
 
-const letters = "ABCDEF"
-const gap = 6
+pub type Century = Int where -3 <= it <= 3 and it != 0
 
-type Soil = Int where 0 <= it <= gap  // a position in `letters`, or a gap
-type Deposit = Int where 0 <= it < gap
-type Century = Int where -3 <= it <= 3 and it != 0
+// `bag` tells apart finds of the same date.
+data Pot { bag: Int, unit: Size, century: Century }
 
-// The wall as columns, each from the top down.
-type Columns = List<[Soil; 4]>
-
-fn name(soil: Soil) -> Text {
-  if soil == gap { "." } else { "{Char(letters[soil])}" }
+// A unit is known by its position in `units`.
+pub type Model {
+  units: List<Unit>,
+  is_after: List<List<Bool>>,  // by the later unit, and then the older
+  pots: List<Pot> = [],
 }
 
-fn wall_text(columns: Columns) -> Text {
-  List.filled_by(4, y => columns.map(column => name(column[y])).join("")).join("\n")
-}
-
-// Every pair (later, older).
-fn known_order(columns: Columns) -> Set<(Int, Int)> {
-  var pairs = Set<(Int, Int)>()
-  for column in columns {
-    for y in 0..3 {
-      (upper, lower) = (column[y], column[y + 1])
-      if upper != lower and upper != gap and lower != gap { pairs.add((upper, lower)) }
-    }
-  }
-
-  for middle in 0..gap {
-    for later in 0..gap {
-      for older in 0..gap {
-        if pairs.has((later, middle)) and pairs.has((middle, older)) { pairs.add((later, older)) }
+pub fn Model.new(take units: List<Unit>, links: Set<Link>) -> Model {
+  var is_after = units.map(later => units.map(older => links.has(Link { later, older })))
+  for middle in 0..units.size {
+    for later in 0..units.size {
+      for older in 0..units.size {
+        if is_after[later][middle] and is_after[middle][older] { is_after[later][older] = true }
       }
     }
   }
 
-  pairs
+  Model { units, is_after }
+}
+
+// Each find comes with a number that picks one of the deposits.
+pub fn Model.bury(edit self, finds: [(u8, Century)]) {
+  deposits = @every_unit().filter(unit => @units[unit] is :deposit(_))
+  for (pick, century) in finds {
+    @pots.push(Pot { bag: @pots.size, unit: deposits[Int(pick) % deposits.size], century })
+  }
+}
+
+fn Model.every_unit(self) -> List<Size> { List.filled_by(@units.size, unit => unit) }
+
+fn Model.name(self, unit: Size) -> Text {
+  match @units[unit] {
+    :deposit(letter) => "{letter}"
+    :pit(number) => "pit {number}"
+  }
 }
 
 fn date_text(century: Int) -> Text {
   if century < 0 { "{-century}00 BC" } else { "AD {century}00" }
 }
 
+pub fn Model.register(self) -> Text {
+  lines = @pots.map(pot => "{@name(pot.unit)},pot {pot.bag},{date_text(pot.century)}\n")
+  "deposit,object,earliest\n{lines.join("")}"
+}
+
+fn Model.is_directly_after(self, later: Size, older: Size) -> Bool {
+  @is_after[later][older]
+    and not @every_unit().any(middle => @is_after[later][middle] and @is_after[middle][older])
+}
+
+// What a unit's two cells of dating may say. There's a choice only if finds tie.
+fn Model.datings(self, unit: Size) -> List<Text> {
+  if @pots.is_empty() { return [""] }
+  binding = @pots.filter(pot => pot.unit == unit or @is_after[unit][pot.unit])
+  latest = binding.map(pot => pot.century).max() else return ["-|-"]
+  var reasons = binding.filter(pot => pot.century == latest)
+  if reasons.any(pot => pot.unit == unit) { reasons.retain(pot => pot.unit == unit) }
+  reasons.map(pot => "{date_text(latest)}|pot {pot.bag} in {@name(pot.unit)}")
+}
+
 fn cells_of(line: Str) -> List<Text> {
   line.split_text("  ").filter(cell => not cell.is_blank()).map(cell => "{cell.trim()}")
 }
 
-fn expect_as_modeled(columns: Columns, offered: [(Deposit, Century)]) {
-  drawn = List.filled_by(gap, soil => soil).filter(soil => columns.any(column => column.has(soil)))
-  if drawn.is_empty() { return }
+pub fn Model.expect_table(self, printed: Str) {
+  rows = printed.lines()[1..].map(line => cells_of(line))
+  names = @every_unit().map(unit => @name(unit))
+  expect rows.map(row => row[0]).sorted() == names.sorted()
 
-  order = known_order(columns)
-  sequence = Sequence.of(Contacts.of(Drawing.read(wall_text(columns)))) catch Contradiction(_) {
-    expect drawn.any(soil => order.has((soil, soil)))
-    return
-  }
-
-  finds = offered.filter(((soil, _)) => drawn.has(soil))
-  lines = finds.map(((soil, century)) => "{name(soil)},pot {century},{date_text(century)}\n")
-  register = read_finds("deposit,object,earliest\n{lines.join("")}", sequence.units)
-  rows = report.sequence_table(sequence, register).lines()[1..].map(line => cells_of(line))
-  listed = rows.map(row => letters.find(row[0][0]) else panic("a row starts with its letter"))
-  expect listed.sorted() == drawn
-
+  listed = rows.filter_map(row => names.find(row[0]))
   for position, unit in listed {
     row = rows[position]
-    expect not listed[..=position].any(above => order.has((unit, above)))
+    expect not listed[..=position].any(above => @is_after[unit][above])
 
-    direct = listed.filter(older => {
-      order.has((unit, older))
-        and not drawn.any(middle => order.has((unit, middle)) and order.has((middle, older)))
-    })
-
-    expect row[row.size - 1]
-      == if direct.is_empty() { "-" } else { direct.map(soil => name(soil)).join(", ") }
-
-    binding = finds.filter(((soil, _)) => soil == unit or order.has((unit, soil)))
-    if binding.map(((_, century)) => century).max() is some(latest) {
-      expect row[1] == date_text(latest)
-      expect binding.any(((soil, century)) => {
-        century == latest and row[2] == "pot {century} in {name(soil)}"
-      })
-    } else {
-      expect row[1..row.size - 1].join(" ") == if finds.is_empty() { "" } else { "- -" }
-    }
+    direct = listed.filter(older => @is_directly_after(unit, older)).map(older => @name(older))
+    expect row[row.size - 1] == if direct.is_empty() { "-" } else { direct.join(", ") }
+    expect @datings(unit).has(row[1..row.size - 1].join("|"))
   }
 }
 
-test "any wall of layers matches the model" (columns: Columns, finds: List<(Deposit, Century)>) {
+const letters = "ABCDEF."
+const gap = 6
+
+type Soil = Int where 0 <= it <= gap  // a position in `letters`
+
+// A wall of layers as columns, each from the top down. Walls with pits are made in site.tests.
+type Columns = List<[Soil; 4]>
+
+fn letter_of(soil: Soil) -> Char { Char(letters[soil]) }
+
+fn wall_text(columns: Columns) -> Text {
+  List.filled_by(4, y => columns.map(column => "{letter_of(column[y])}").join("")).join("\n")
+}
+
+fn model_of(columns: Columns) -> Model {
+  var units = Set<Unit>(), links = Set<Link>()
+  for column in columns {
+    for y, upper in column {
+      if upper == gap { continue }
+      units.add(:deposit(letter_of(upper)))
+      if column.get(y + 1) is some(lower) and lower != upper and lower != gap {
+        links.add(Link { later: :deposit(letter_of(upper)), older: :deposit(letter_of(lower)) })
+      }
+    }
+  }
+
+  Model.new(units.keys(), links)
+}
+
+fn expect_as_modeled(columns: Columns, finds: [(u8, Century)]) {
+  var model = model_of(columns)
+  if model.units.is_empty() { return }
+
+  sequence = Sequence.of(Contacts.of(Drawing.read(wall_text(columns)))) catch Contradiction(_) {
+    expect model.every_unit().any(unit => model.is_after[unit][unit])
+    return
+  }
+
+  model.bury(finds)
+  model.expect_table(report.sequence_table(sequence, read_finds(model.register(), sequence.units)))
+}
+
+test "any wall of layers matches the model" (columns: Columns, finds: List<(u8, Century)>) {
   expect_as_modeled(columns, finds)
 }
 
 // Most walls that are drawn at random contradict themselves, and these never do.
-test "so does an orderly one" (columns: Columns, finds: List<(Deposit, Century)>) {
+test "so does an orderly one" (columns: Columns, finds: List<(u8, Century)>) {
   var orderly = copy columns
   for edit column in orderly { column.sort() }
   expect_as_modeled(orderly, finds)

@@ -6,6 +6,7 @@ import unicode
 import ./contacts { Contacts, Link, Unit }
 import ./drawing { Drawing }
 import ./edges { EdgeError, trace_edges }
+import ./model { Century, Model }
 
 const width = 30
 const height = 12
@@ -25,13 +26,13 @@ type Ending = floor | point | open
 
 // What a site may have in it. An option that's off draws no random numbers, so that a seed in a
 // test gives the same site after another option is added.
-data Style {
+pub data Style {
   has_gaps: Bool = false,            // between the edges of pits that touch
   has_every_ending: Bool = false,    // and not only floors
   has_split_deposits: Bool = false,  // layers and fills that lie side by side
 }
 
-type Site {
+pub type Site {
   rng: random.Rng,
   style: Style,
   cells: List<List<Drawn>> = List.filled(height + 1, List.filled(width, air)),  // a row for numbers
@@ -235,7 +236,7 @@ fn Site.number_edges(edit self) {
   }
 }
 
-fn made_up_site(seed: u64, style: Style) -> Site {
+pub fn made_up_site(seed: u64, style: Style) -> Site {
   var site = Site { rng: random.new(seed), style }
   for _ in 0..4 { site.lay_layer() }
   for _ in 0..8 {
@@ -247,7 +248,7 @@ fn made_up_site(seed: u64, style: Style) -> Site {
   site
 }
 
-fn Site.text(self) -> Text {
+pub fn Site.text(self) -> Text {
   @cells.map(row => row.map(cell => "{cell.character}").join("")).join("\n")
 }
 
@@ -389,4 +390,12 @@ test "a wall is read when a thin stake-hole has no room for its number, and is r
 // Earlier ways of tracing gave a mark of these walls to the wrong pit.
 test "crowded junctions aren't misread" {
   _ = is_read_truly(each(136, 557, 2047, 2299, 9387, 13747, 296535, 317183, 521499), Style {})
+}
+
+// Nothing that the program reads from the wall goes into this.
+pub fn Site.model(self, finds: [(u8, Century)]) -> Model {
+  events = Set.of(@cells.flat_map(row => row.filter_map(cell => Size.of(cell.event))))
+  var expected = Model.new(events.map(event => @history[event]), @true_links())
+  expected.bury(finds)
+  expected
 }
