@@ -174,25 +174,35 @@ fn Contacts.note_touching(edit self, line: Int, row: [Feature?], row_below: [Fea
 // All that's between a pit's two sides is later than it, even what doesn't touch the edge or rest
 // on other fill, as where the floor wasn't reached.
 fn Contacts.note_enclosed(edit self, line: Int, row: [Feature?]) {
-  var passed = List<(Unit, Place)>()
-  var open_pits = List<(Int, Size)>()  // each with how much of `passed` is outside it
+  var passed = List<(Unit, Size)>()    // each with its column
+  var open_pits = List<(Int, Size)>()  // each with the column of its left side
   for x, cell in row {
     feature = cell else continue
     if feature is :edge(edge) and edge.mark.side() == Side.left {
-      open_pits.push((edge.pit, passed.size))
+      open_pits.push((edge.pit, x))
     } else if feature is :edge(edge) and edge.mark.side() == Side.right {
+      // Pits that began inside this one stay open. If one ends outside it, that's a contradiction.
       if open_pits.find_last_where(open => open.0 == edge.pit) is some(depth) {
-        // From here on the pit stands for its contents, since they're later than it.
-        for (unit, place) in passed.split_off(open_pits[depth].1) {
-          if unit != feature.unit() { @note(Link { later: unit, older: feature.unit() }, place) }
-        }
-
-        open_pits.truncate(depth)
+        (_, left) = open_pits.remove(depth)
+        @note_fill(line, edit passed, edge.pit, left)
       }
     }
 
-    passed.push((feature.unit(), Place { line, column: x + 1 }))
+    passed.push((feature.unit(), x))
   }
+}
+
+// Takes all that's beyond the pit's left side out of `passed`. From here on the pit stands for
+// those, since they're later than it.
+fn Contacts.note_fill(edit self, line: Int, edit passed: List<(Unit, Size)>, pit: Int, left: Size) {
+  outside = (passed.find_last_where(((_, x)) => x <= left) else -1) + 1
+  for (unit, x) in passed[outside..] {
+    if unit != :pit(pit) {
+      @note(Link { later: unit, older: :pit(pit) }, Place { line, column: x + 1 })
+    }
+  }
+
+  passed.truncate(outside)
 }
 
 pub fn Contacts.of(wall: Drawing) -> Contacts {

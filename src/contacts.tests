@@ -43,6 +43,11 @@ test "fill that touches no edge is still later than its pit" {
   expect links_in_rows([`[.P.[G].]`, `1...[2].1`]) == "G>pit 2, P>pit 1, pit 2>pit 1"
 }
 
+test "what's between the sides of two pits that cross is later than both" {
+  expect links_in_rows([`[.A.[.B.].C.]`, `1...2...1...2`])
+    == "A>pit 1, B>pit 1, C>pit 2, pit 1>pit 2, pit 2>pit 1"
+}
+
 test "the ground between two pits, or under a hump, isn't fill" {
   expect links_in_rows([`[1]A[2]`]) == "pit 1>A, pit 2>A"
   expect links_in_rows([`[FF___FF]`, `[1/AAA\_]`]) == "F>pit 1, pit 1>A"

@@ -72,6 +72,20 @@ test "a letter on both sides of a pit's edge is a contradiction" with scenarios 
   })
 }
 
+test "two pits that each have a side within the other are a contradiction" with scenarios {
+  with_wall("[A[B]CDE]\n1.2.1...2\n", () => {
+    steps = [
+      "pit 2 is later than A at line 1, column 2",
+      "A is later than pit 1 at line 1, column 1",
+      "pit 1 is later than C at line 1, column 5",
+      "C is later than pit 2 at line 1, column 6",
+    ]
+
+    expect run_command("wall")
+      == refused(1, "wall: these contacts contradict each other: {steps.join("; ")}")
+  })
+}
+
 test "dates are carried up through a pit, but not to the deposit beside" with scenarios {
   with_wall("A[F]A.\nA[1]A.\nBBBBCD\n", () => {
     write_file("finds", "deposit,object,earliest\nF,flint,3000 BC\nC,coin,AD 270\nB,pin,50 BC\n")
