@@ -1,6 +1,8 @@
 // Finds the contacts in a drawing that put one unit after another.
-import ./drawing { Drawing, Mark, Place, Side }
+import ./drawing { Cell, Drawing, Mark, Place, Side }
 import ./edges { Edge, Spot, trace_edges }
+
+part proofs/contacts
 
 // Something that has a place in the sequence. A pit is the act of digging, apart from its fill.
 pub type Unit = deposit(Char) | pit(Int)
@@ -106,6 +108,12 @@ spec fn faces_inward(mark: Mark, direction: Direction) -> Bool {
   }
 }
 
+// A pit is to the right of its left side, and to the left of its right side.
+claim every mark: Mark {
+  (mark.side() == Side.left) == faces_inward(mark, :right)
+    and (mark.side() == Side.right) == faces_inward(mark, :left)
+}
+
 // The order, if any, that's shown by two cells that touch.
 fn link_between(feature: Feature, neighbor: Feature, direction: Direction) -> Link? {
   // Of two deposits, the upper is the later, and those that are side by side get no order.
@@ -143,7 +151,80 @@ claim every first: Feature, second: Feature {
     and link_between(first, second, :below) == link_between(second, first, :above)
 }
 
+spec fn feature_at(wall: Drawing, edges: Map<Spot, Edge>, y: Int, x: Int) -> Feature? {
+  if not (0 <= y < wall.rows.size and 0 <= x < wall.rows[y].cells.size) { return none }
+  match wall.rows[y].cells[x] {
+    :soil(letter) => Feature.soil(letter)
+    :mark(_) | :digit(_) => Feature.edge(try edges.get((y, x)))
+    :blank => none
+  }
+}
+
+spec fn row_at(wall: Drawing, edges: Map<Spot, Edge>, y: Int) -> [Feature?] {
+  row = wall.rows.get(y) else return []
+  range_list(0, row.cells.size).map(x => feature_at(wall, edges, y, x))
+}
+
+spec fn unit_in(row: [Feature?], x: Int) -> Unit? {
+  if row.get(x) is some(some(feature)) { feature.unit() } else { none }
+}
+
+// Whether a cell shows this link, with the cell on its right or the one below it.
+spec fn touches(row: [Feature?], row_below: [Feature?], x: Int, link: Link) -> Bool {
+  row.get(x) is some(some(feature))
+    and ((row.get(x + 1) is some(some(next)) and link_between(feature, next, :right) == link)
+      or (row_below.get(x) is some(some(under)) and link_between(feature, under, :below) == link))
+}
+
+spec fn is_side(row: [Feature?], x: Int, side: Side, pit: Unit) -> Bool {
+  row.get(x) is some(some(:edge(edge))) and pit == :pit(edge.pit) and edge.mark.side() == side
+}
+
+// Whether a cell is the link's later unit, and has a side of the older one on each hand.
+spec fn is_flanked(row: [Feature?], x: Int, link: Link) -> Bool {
+  unit_in(row, x) == link.later
+    and (any left in 0..x { is_side(row, left, :left, link.older) })
+    and any right in x + 1..row.size { is_side(row, right, :right, link.older) }
+}
+
+// Whether these two sides of the pit face each other, with no other side of it between them.
+spec fn spans(row: [Feature?], pit: Unit, left: Int, right: Int) -> Bool {
+  is_side(row, left, :left, pit)
+    and is_side(row, right, :right, pit)
+    and every x in left + 1..right {
+      not is_side(row, x, :left, pit) and not is_side(row, x, :right, pit)
+    }
+}
+
+spec fn is_drawn(row: [Feature?], unit: Unit) -> Bool {
+  any x in 0..row.size { unit_in(row, x) == unit }
+}
+
+spec fn is_shown(row: [Feature?], row_below: [Feature?], link: Link) -> Bool {
+  any x in 0..row.size { touches(row, row_below, x, link) or is_flanked(row, x, link) }
+}
+
+spec fn Contacts.has_touching(self, row: [Feature?], row_below: [Feature?]) -> Bool {
+  every link: Link {
+    every x in 0..row.size {
+      if touches(row, row_below, x, link) { @links.has(link) }
+    }
+  }
+}
+
+spec fn Contacts.has_fill_in_order(self, row: [Feature?]) -> Bool {
+  every right in 0..row.size, left in 0..right, x in left + 1..right {
+    if unit_in(row, right) is some(pit)
+        and spans(row, pit, left, right)
+        and unit_in(row, x) is some(unit) {
+      unit == pit or @shows_after(unit, pit)
+    }
+  }
+}
+
 fn features_in_row(wall: Drawing, edges: Map<Spot, Edge>, y: Size) -> List<Feature?> {
+  claim result == row_at(wall, edges, y)
+
   row = wall.rows.get(y) else return []
   List.filled_by(row.cells.size, x => match row.cells[x] {
     :soil(letter) => some(Feature.soil(letter))
@@ -157,7 +238,26 @@ fn Contacts.note(edit self, link: Link, place: Place) {
 }
 
 fn Contacts.note_touching(edit self, line: Int, row: [Feature?], row_below: [Feature?]) {
+  claim every unit: Unit {
+    @units.has(unit) == ((old @units).has(unit) or any x in 0..row.size { unit_in(row, x) == unit })
+  }
+
+  claim every link: Link {
+    @links.has(link)
+      == ((old @links).has(link) or any x in 0..row.size { touches(row, row_below, x, link) })
+  }
+
   for x, cell in row {
+    invariant every unit: Unit {
+      @units.has(unit)
+        == ((old @units).has(unit) or any done in 0..x { unit_in(row, done) == unit })
+    }
+
+    invariant every link: Link {
+      @links.has(link)
+        == ((old @links).has(link) or any done in 0..x { touches(row, row_below, done, link) })
+    }
+
     feature = cell else continue
     place = Place { line, column: x + 1 }
     @units.add(feature.unit())
@@ -174,9 +274,31 @@ fn Contacts.note_touching(edit self, line: Int, row: [Feature?], row_below: [Fea
 // All that's between a pit's two sides is later than it, even what doesn't touch the edge or rest
 // on other fill, as where the floor wasn't reached.
 fn Contacts.note_enclosed(edit self, line: Int, row: [Feature?]) {
+  claim identical(@units, old @units)
+  claim adds_only_fill(old self, self, row)
+  claim has_heirs(self, row, row.size)
+
   var passed = List<(Unit, Size)>()    // each with its column
   var open_pits = List<(Int, Size)>()  // each with the column of its left side
   for x, cell in row {
+    invariant adds_only_fill(old self, self, row)
+    invariant has_heirs(self, row, x)
+    invariant is_left_to_right(passed)
+    invariant every entry in passed { entry.1 < x and unit_in(row, entry.1) == entry.0 }
+    invariant every open in open_pits { open.1 < x and is_side(row, open.1, :left, :pit(open.0)) }
+    invariant every done in 0..x {
+      if unit_in(row, done) is some(unit) {
+        passed.has((unit, done)) or has_heir(self, row, done, x - 1)
+      }
+    }
+
+    invariant every left in 0..x {
+      if unit_in(row, left) is some(:pit(pit)) and is_side(row, left, :left, :pit(pit)) {
+        open_pits.has((pit, left))
+          or any right in left..x { is_side(row, right, :right, :pit(pit)) }
+      }
+    }
+
     feature = cell else continue
     if feature is :edge(edge) and edge.mark.side() == Side.left {
       open_pits.push((edge.pit, x))
@@ -195,6 +317,28 @@ fn Contacts.note_enclosed(edit self, line: Int, row: [Feature?]) {
 // Takes all that's beyond the pit's left side out of `passed`. From here on the pit stands for
 // those, since they're later than it.
 fn Contacts.note_fill(edit self, line: Int, edit passed: List<(Unit, Size)>, pit: Int, left: Size) {
+  claim identical(@units, old @units)
+  proved require is_left_to_right(passed)
+  claim passed.is_prefix_of(old passed)
+  claim every link: Link {
+    if (old @links).has(link) { @links.has(link) }
+  }
+
+  claim every link: Link {
+    if @links.has(link) and not (old @links).has(link) {
+      link.older == :pit(pit)
+        and any entry in old passed { entry.0 == link.later and entry.1 > left }
+    }
+  }
+
+  claim every entry in old passed {
+    if entry.1 <= left {
+      passed.has(entry)
+    } else {
+      entry.0 == :pit(pit) or @links.has(Link { later: entry.0, older: :pit(pit) })
+    }
+  }
+
   outside = (passed.find_last_where(((_, x)) => x <= left) else -1) + 1
   for (unit, x) in passed[outside..] {
     if unit != :pit(pit) {
@@ -205,11 +349,55 @@ fn Contacts.note_fill(edit self, line: Int, edit passed: List<(Unit, Size)>, pit
   passed.truncate(outside)
 }
 
-pub fn Contacts.of(wall: Drawing) -> Contacts {
-  edges = trace_edges(wall)
+fn contacts_in(wall: Drawing, edges: Map<Spot, Edge>) -> Contacts {
+  // The units are just those that are drawn.
+  claim every unit: Unit {
+    result.units.has(unit) == any y in 0..wall.rows.size { is_drawn(row_at(wall, edges, y), unit) }
+  }
+
+  // No contact between two cells is missed.
+  claim every y in 0..wall.rows.size {
+    result.has_touching(row_at(wall, edges, y), row_at(wall, edges, y + 1))
+  }
+
+  // All that's between a pit's sides is later than the pit.
+  claim every y in 0..wall.rows.size { result.has_fill_in_order(row_at(wall, edges, y)) } by {
+    fill_is_in_order(result, row_at(wall, edges, y))
+  }
+
+  // Nothing else makes a link.
+  claim every link: Link {
+    if result.links.has(link) {
+      any y in 0..wall.rows.size {
+        is_shown(row_at(wall, edges, y), row_at(wall, edges, y + 1), link)
+      }
+    }
+  }
+
   var contacts = Contacts {}
   var features = features_in_row(wall, edges, 0)
   for y, row in wall.rows {
+    invariant features == row_at(wall, edges, y)
+    invariant every unit: Unit {
+      contacts.units.has(unit) == any done in 0..y { is_drawn(row_at(wall, edges, done), unit) }
+    }
+
+    invariant every done in 0..y {
+      contacts.has_touching(row_at(wall, edges, done), row_at(wall, edges, done + 1))
+    }
+
+    invariant every done in 0..y {
+      has_heirs(contacts, row_at(wall, edges, done), row_at(wall, edges, done).size)
+    }
+
+    invariant every link: Link {
+      if contacts.links.has(link) {
+        any done in 0..y {
+          is_shown(row_at(wall, edges, done), row_at(wall, edges, done + 1), link)
+        }
+      }
+    }
+
     features_below = features_in_row(wall, edges, y + 1)
     contacts.note_touching(row.line, features, features_below)
     contacts.note_enclosed(row.line, features)
@@ -217,4 +405,27 @@ pub fn Contacts.of(wall: Drawing) -> Contacts {
   }
 
   contacts
+}
+
+spec fn lies_on(wall: Drawing, y: Int, x: Int, upper: Char, lower: Char) -> Bool {
+  wall.rows.get(y) is some(row)
+    and row.cells.get(x) == Cell.soil(upper)
+    and wall.rows.get(y + 1) is some(row_below)
+    and row_below.cells.get(x) == Cell.soil(lower)
+}
+
+pub fn Contacts.of(wall: Drawing) -> Contacts {
+  claim if trace_edges(wall) returns edges { succeeds and result == contacts_in(wall, edges) }
+
+  // Two deposits are linked just when one lies on the other, so never for being side by side.
+  claim if succeeds {
+    every upper: Char, lower: Char {
+      result.links.has(Link { later: :deposit(upper), older: :deposit(lower) })
+        == (upper != lower and any y in 0..wall.rows.size, x in 0..wall.rows[y].cells.size {
+          lies_on(wall, y, x, upper, lower)
+        })
+    }
+  }
+
+  contacts_in(wall, trace_edges(wall))
 }

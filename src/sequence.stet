@@ -1,6 +1,6 @@
 // Puts the units of a wall in sequence, or finds that its contacts contradict each other.
 import graph
-import ./contacts { Chain, Contacts, Link, Unit }
+import ./contacts { Chain, Contacts, Link, Unit, chain_grows }
 import ./drawing { Place }
 import ./order { Order }
 

@@ -1,18 +1,6 @@
 // Lemmas that match chains of contacts between units with chains of links between their ranks.
 part of sequence
 
-proof fn chain_grows(contacts: Contacts, top: Unit, link: Link) {
-  require contacts.links.has(link), top == link.later or contacts.shows_after(top, link.later)
-  claim contacts.shows_after(top, link.older)
-
-  prove contacts.has_chain(link.later, link.older, Chain { length: 1 }.length)
-  prove every chain: Chain {
-    if contacts.has_chain(top, link.later, chain.length) { contacts.shows_after(top, link.older) }
-  } by {
-    prove contacts.has_chain(top, link.older, Chain { length: chain.length + 1 }.length)
-  }
-}
-
 // Whether `order` has a link for each contact and no others, with `units` giving the ranks.
 spec fn is_ranking(contacts: Contacts, units: [Unit], order: Order) -> Bool {
   order.below.size == units.size
