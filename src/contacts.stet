@@ -248,11 +248,6 @@ fn Contacts.note_touching(edit self, line: Int, row: [Feature?], row_below: [Fea
   }
 
   for x, cell in row {
-    invariant every unit: Unit {
-      @units.has(unit)
-        == ((old @units).has(unit) or any done in 0..x { unit_in(row, done) == unit })
-    }
-
     invariant every link: Link {
       @links.has(link)
         == ((old @links).has(link) or any done in 0..x { touches(row, row_below, done, link) })
@@ -281,8 +276,6 @@ fn Contacts.note_enclosed(edit self, line: Int, row: [Feature?]) {
   var passed = List<(Unit, Size)>()    // each with its column
   var open_pits = List<(Int, Size)>()  // each with the column of its left side
   for x, cell in row {
-    invariant adds_only_fill(old self, self, row)
-    invariant has_heirs(self, row, x)
     invariant is_left_to_right(passed)
     invariant every entry in passed { entry.1 < x and unit_in(row, entry.1) == entry.0 }
     invariant every open in open_pits { open.1 < x and is_side(row, open.1, :left, :pit(open.0)) }
@@ -378,9 +371,6 @@ fn contacts_in(wall: Drawing, edges: Map<Spot, Edge>) -> Contacts {
   var features = features_in_row(wall, edges, 0)
   for y, row in wall.rows {
     invariant features == row_at(wall, edges, y)
-    invariant every unit: Unit {
-      contacts.units.has(unit) == any done in 0..y { is_drawn(row_at(wall, edges, done), unit) }
-    }
 
     invariant every done in 0..y {
       contacts.has_touching(row_at(wall, edges, done), row_at(wall, edges, done + 1))
@@ -388,14 +378,6 @@ fn contacts_in(wall: Drawing, edges: Map<Spot, Edge>) -> Contacts {
 
     invariant every done in 0..y {
       has_heirs(contacts, row_at(wall, edges, done), row_at(wall, edges, done).size)
-    }
-
-    invariant every link: Link {
-      if contacts.links.has(link) {
-        any done in 0..y {
-          is_shown(row_at(wall, edges, done), row_at(wall, edges, done + 1), link)
-        }
-      }
     }
 
     features_below = features_in_row(wall, edges, y + 1)

@@ -67,7 +67,6 @@ pub fn limiting_finds(order: Order, finds: [Find]) -> List<Size?> {
 
   // Older units have lower ranks, so their limits are final by the time that they're read.
   for unit, links in order.below {
-    invariant limits.size == order.below.size
     invariant every rank, limit in limits { has_source(order, finds, rank, limit) }
     invariant every index, find in finds { is_no_earlier(finds, limits[find.unit], index) }
     invariant every rank in 0..unit, older in order.below[rank] {
@@ -75,9 +74,8 @@ pub fn limiting_finds(order: Order, finds: [Find]) -> List<Size?> {
     }
 
     var limit = limits[unit]
-    for done, older in links {
+    for older in links {
       invariant has_source(order, finds, unit, limit) and is_no_earlier(finds, limit, limits[unit])
-      invariant every seen in links[..done] { is_no_earlier(finds, limit, limits[seen]) }
 
       proof source_carries_up(order, finds, unit, older, limits[older])
       limit = later_find(finds, limit, limits[older])
