@@ -10,8 +10,6 @@
   Here the drawing is refused.
 - **Is `[]` directly over a numbered point a cut of its own?** Here it's the upper part of the same
   thin stake-hole (rule 8). A second cut that's drawn just so, with no number, can't be told from that.
-- **Should a long number be refused when it runs on under the side of a pit that has no point?** Today
-  that side ends there and takes the number, even if it could go on, so the rim may go to the wrong pit.
 - **Should `\` directly over `[` count as one side?** Today it does. Where a slope runs off the end of
   the wall and no gap is left below it, that can give it a mark of an older pit's.
 

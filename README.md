@@ -70,6 +70,8 @@ A pit's edge is a line of these marks. Whatever is between its two sides is its 
 
 - Write the pit's number in its floor, as in `\__12__/`. If a side has no floor, write the number
   directly under its last mark. If a later pit has split the edge, number each piece.
+- A long number may run on under another pit's side, if that side goes on down past it and neither
+  pit comes to a point.
 - Where the two sides meet in a point (`\/`, `\]`, `[/` or `[]`), the cut ends, and one number in the
   next row does for both. Any of its digits may be under either mark, but none under another edge's side.
 - A thin stake-hole may be `[]` for several rows, straight down to its numbered point.

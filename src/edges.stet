@@ -59,6 +59,7 @@ type Tracer {
   tags: Set<(Int, Int)> = Set(),       // the digits of the numbers that aren't part of a floor
   points: Set<(Int, Int)> = Set(),     // both marks of each point
   shafts: Set<(Int, Int)> = Set(),     // those of them that go on down: see `find_shafts`
+  passing: Set<(Int, Int)> = Set(),    // the sides that go on past another's number
 }
 
 fn Tracer.id(edit self, spot: (Int, Int)) -> Size { @ids.get_or_insert(spot, @ids.size) }
@@ -122,8 +123,34 @@ fn Tracer.steps_down(self, side: Side, y: Int, x: Int) -> List<Int> {
   }
 
   if side_of(cell) != side { return [] }
-  if @tags.has((y + 1, x)) { return [x] }
+  if @tags.has((y + 1, x)) and not @passing.has((y, x)) { return [x] }
   [x - 1, x, x + 1].filter(column => side_of(@wall.at(y + 1, column)) == side)
+}
+
+// The side that stands over a tag's digit and could take it.
+fn Tracer.side_over_tag(self, y: Int, x: Int) -> Side? {
+  side = try side_of(@wall.at(y - 1, x))
+  if joins_right(@wall, y - 1, min(x, x + side.inward)) { none } else { side }
+}
+
+// The sides that stand over a tag, each with its column, if there are several of them.
+fn Tracer.sides_sharing(self, y: Int, start: Int) -> List<(Side, Int)> {
+  var sides = List<(Side, Int)>(), x = start
+  while @tags.has((y, x)) {
+    if @side_over_tag(y, x) is some(side) { sides.push((side, x)) }
+    x += 1
+  }
+
+  if sides.size > 1 { sides } else { [] }
+}
+
+// A long number may run on under another edge's side. If that side can go on down, it does.
+fn Tracer.find_passing_sides(edit self) {
+  for ((y, start), _) in copy @numbers {
+    for (side, x) in @sides_sharing(y, start) {
+      if side_of(@wall.at(y, x + side.inward)) == side { @passing.add((y - 1, x)) }
+    }
+  }
 }
 
 // A fork is refused, since nothing in the drawing says for sure which branch goes on. The exception
@@ -148,8 +175,7 @@ fn Tracer.join_to_next_row(edit self, side: Side, y: Size) {
 // past the tag, it's the line that the side would go on to.
 fn Tracer.line_over_tag(edit self, y: Int, x: Int) -> Size? {
   if @points.has((y - 1, x)) { return @line_at((y - 1, x)) }
-  side = try side_of(@wall.at(y - 1, x))
-  if not @steps_down(side, y - 1, x).has(x) { return none }
+  side = try @side_over_tag(y, x)
   onward = x + side.inward
   @line_at(if side_of(@wall.at(y, onward)) == side { (y, onward) } else { (y - 1, x) })
 }
@@ -207,6 +233,7 @@ pub fn trace_edges(wall: Drawing) -> Map<Spot, Edge> {
   var tracer = Tracer { wall }
   for y in 0..wall.rows.size { tracer.join_along_row(y) }
   tracer.find_shafts()
+  tracer.find_passing_sides()
   for y in 0..wall.rows.size {
     for side in Side.all { tracer.join_to_next_row(side, y) }
   }

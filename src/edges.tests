@@ -45,6 +45,22 @@ test "a side with no floor takes the number below it" {
   expect traced([`\  `, ` \ `, ` 7 `]) == ["7..", ".7.", "..."]
 }
 
+test "a side goes on down past a long number that's another side's" {
+  expect traced([` [ ]\   /`, `07 07\3/ `]) == [".7.73...3", ".....333."]
+  expect traced([`\   /[ ] `, ` \3/07 07`]) == ["3...37.7.", ".333....."]
+  expect refusal([` [ ]\   /`, `07 07\_/ `])
+    == `line 1, column 5: this edge isn't joined to a pit's number, as in \_1_/ or [_1_]`
+}
+
+test "a side ends on a number that no other side could take" {
+  expect traced([`\   `, `7\3/`]) == ["7...", ".333"]
+}
+
+test "a number is refused if both the sides over it go on down" {
+  expect refusal([`\   /\   /`, ` \1/77\2/ `])
+    == "line 2, column 5: this number isn't on a pit's edge"
+}
+
 test "a point takes a number that has any digit under either mark" {
   point = each(` \/ `, ` \] `, ` [/ `, ` [] `)
   expect traced([point, each(` 7  `, `  7 `, `07  `, ` 07 `, `  07`, `0007`)]) == [".77.", "...."]

@@ -188,6 +188,13 @@ test "a pointed cut with no number is refused, even over a floor's number" with 
   })
 }
 
+test "a long number doesn't make the next pit's fill later than its own pit" with scenarios {
+  expect_table(
+    [`.[F]\GGG/`, `12.12\3/`],
+    ["Unit    Directly after", "F       pit 12", "pit 12  -", "G       pit 3", "pit 3   -"],
+  )
+}
+
 fn expect_site_as_modeled(seed: u64, style: Style, finds: [(u8, Century)]) {
   // A wall with no gaps may be refused, and then has no table.
   dug = made_up_site(seed, Style { ..style, has_gaps: true })

@@ -30,7 +30,11 @@ pub data Style {
   has_gaps: Bool = false,            // between the edges of pits that touch
   has_every_ending: Bool = false,    // and not only floors
   has_split_deposits: Bool = false,  // layers and fills that lie side by side
+  has_long_numbers: Bool = false,    // which may run on under another edge's side
 }
+
+// Where another edge's side stands over the number of the pit that `event` dug.
+data Overrun { event: Int, y: Int, x: Int }
 
 pub type Site {
   rng: random.Rng,
@@ -39,6 +43,8 @@ pub type Site {
   surface: Int = height,  // the top row that has ground
   history: List<Unit> = [],
   lines: Map<Int, List<(Int, Int)>> = Map(),  // each pit's edge from rim to rim, by its event
+  pointed_pits: Set<Int> = Set(),             // by their events
+  overruns: List<Overrun> = [],
 }
 
 fn Site.new_deposit(edit self) -> Drawn {
@@ -132,6 +138,7 @@ fn Site.dig_pit(edit self) {
   event = @history.size
   scale = if ending == :floor { 1 } else { [1, 11, 111][@rng.below(3)] }
   @history.push(:pit((@lines.size + 1) * scale))
+  if ending == :point { @pointed_pits.add(event) }
   line = left_side + floor + right_side.reversed()
   @lines[event] = line.map(((y, x, _)) => (y, x))
   for (y, x, character) in line {
@@ -189,24 +196,36 @@ fn Site.write_below(edit self, piece: [(Int, Int)], digits: Str) -> Bool {
 
   var starts = last_marks.flat_map(x => List.filled_by(digits.size, step => x - step))
   @rng.shuffle(edit starts)
+  if @style.has_long_numbers {
+    starts.sort_by(x => @other_sides(piece, y, x, x + digits.size).is_empty())
+  }
+
   start = starts.first_where(x => @has_room_below(piece, y, x, x + digits.size)) else return false
   for step, digit in digits.bytes {
     @cells[y + 1][start + step] = Drawn { ..air, character: Char(digit) }
   }
 
+  for x in @other_sides(piece, y, start, start + digits.size) {
+    @overruns.push(Overrun { event: @cells[y][last_marks[0]].event, y, x })
+  }
+
   true
 }
 
-// A number goes under no other edge's side, and mustn't join a floor or another number.
+// The columns from `start` up to `end` where this row has a side that isn't part of `piece`.
+fn Site.other_sides(self, piece: [(Int, Int)], y: Int, start: Int, end: Int) -> List<Int> {
+  columns = List.filled_by(end - start, step => start + step)
+  columns.filter(x => @has_one_of(`[\/]`, y, x) and not piece.has((y, x)))
+}
+
+// A number mustn't join a floor or another number.
 fn Site.has_room_below(self, piece: [(Int, Int)], y: Int, start: Int, end: Int) -> Bool {
   0 <= start
     and end <= width
     and not @has_one_of(`[\_0123456789`, y + 1, start - 1)
     and not @has_one_of(`]/_0123456789`, y + 1, end)
-    and every x in start..end {
-      not @has_one_of(`[\_/]0123456789`, y + 1, x)
-        and (piece.has((y, x)) or not @has_one_of(`[\/]`, y, x))
-    }
+    and (@style.has_long_numbers or @other_sides(piece, y, start, end).is_empty())
+    and every x in start..end { not @has_one_of(`[\_/]0123456789`, y + 1, x) }
 }
 
 fn Site.has_one_of(self, characters: Str, y: Int, x: Int) -> Bool {
@@ -350,11 +369,34 @@ fn Site.misreading(self) -> Text? {
   none
 }
 
+// A number is in doubt if the side over it ends there, or if either pit comes to a point.
+fn Site.is_in_doubt(self, overrun: Overrun) -> Bool {
+  Overrun { event, y, x } = overrun
+  other = @event_at(y, x) else return false
+  marks = if @has_one_of(`[\`, y, x) { `[\` } else { `]/` }
+  goes_on = [x - 1, x + 1].any(column => {
+    (@shows(other, y + 1, column) and @has_one_of(marks, y + 1, column))
+      or (@shows(other, y, column) and @has_one_of("_0123456789", y, column))
+  })
+
+  not goes_on or @pointed_pits.has(event) or @pointed_pits.has(other)
+}
+
+fn Site.may_be_refused(self, error: EdgeError) -> Bool {
+  has_doubt = @overruns.any(overrun => @is_in_doubt(overrun))
+  match error {
+    :fork(_) | :no_number(_) => not @style.has_gaps
+    :two_numbers(_, _, _) => not @style.has_gaps or has_doubt
+    :shared_number(_) => has_doubt
+    :stray_number(_) | :number_too_large(_) => false
+  }
+}
+
 // Where pits touch, a wall with no gaps may be refused, but never misread.
 fn is_read_truly(seed: u64, style: Style) -> Bool {
   site = made_up_site(seed, style)
   misreading = site.misreading() catch EdgeError(e) {
-    expect not style.has_gaps and e is :fork(_) | :two_numbers(_, _, _) | :no_number(_)
+    if not site.may_be_refused(e) { expect "{e.message()} in\n{site.text()}" == "" }
     return false
   }
 
@@ -381,6 +423,22 @@ test "every wall with gaps is read, and so are most without" {
   }
 
   expect read_without_gaps > 1500
+}
+
+test "a number that runs on under another edge's side never gives it to the wrong pit" {
+  set_time_limit(120s)
+  style = Style { has_gaps: each(true, false), has_every_ending: true, has_long_numbers: true }
+  var read_with_passing_side = 0
+  for seed in 0..4000 {
+    site = made_up_site(u64(seed), style)
+    overruns = site.overruns.filter(overrun => site.event_at(overrun.y, overrun.x) is not none)
+    if overruns.is_empty() { continue }
+    if is_read_truly(u64(seed), style) and not overruns.any(overrun => site.is_in_doubt(overrun)) {
+      read_with_passing_side += 1
+    }
+  }
+
+  expect read_with_passing_side > 25
 }
 
 test "a wall is read when a thin stake-hole has no room for its number, and is rubbed out" {
