@@ -16,6 +16,7 @@ pub type EdgeError =
   | fork(Place)
   | two_numbers(Place, Int, Int)
   | shared_number(Place)
+  | number_of_two_pits(Place)
   | stray_number(Place)
   | number_too_large(Place)
 
@@ -27,6 +28,8 @@ pub fn EdgeError.message(self) -> Text {
       "{place}: pit {second}'s edge runs into pit {first}'s, so leave a gap in the older one"
     :shared_number(place) =>
       "{place}: this number is under both a pointed cut and another edge, so give each its own"
+    :number_of_two_pits(place) =>
+      "{place}: this number is under the sides of two pits, so give each its own"
     :stray_number(place) => "{place}: this number isn't on a pit's edge"
     :number_too_large(place) => "{place}: this number is too large"
   }
@@ -228,6 +231,32 @@ fn Tracer.pits_by_line(edit self) -> Map<Size, Int> {
   pits
 }
 
+// The next side that's met in going from this one into its pit, and its column.
+fn next_side_inward(wall: Drawing, side: Side, y: Int, start: Int) -> (Side, Int)? {
+  var x = start + side.inward
+  while 0 <= x < wall.rows[y].cells.size {
+    if side_of(wall.at(y, x)) is some(next) { return (next, x) }
+    x += side.inward
+  }
+
+  none
+}
+
+// Sides that end on one number have to be one pit's. Going into a pit, the next side is either its
+// own far side or the near side of a later pit, so anything else shows that they aren't.
+fn Tracer.check_shared_sides(edit self, pits: Map<Size, Int>) {
+  for ((y, start), number) in copy @numbers {
+    for (side, x) in @sides_sharing(y, start) {
+      if @passing.has((y - 1, x)) { continue }
+      (next, column) = next_side_inward(@wall, side, y - 1, x) else continue
+      next_pit = pits.get(@line_at((y - 1, column))) else continue
+      if (next_pit == number) != (next != side) {
+        fail EdgeError.number_of_two_pits(@wall.place(y, start))
+      }
+    }
+  }
+}
+
 // Returns each cell of an edge. A number in a floor counts as floor, and any other is left out.
 pub fn trace_edges(wall: Drawing) -> Map<Spot, Edge> {
   var tracer = Tracer { wall }
@@ -241,6 +270,7 @@ pub fn trace_edges(wall: Drawing) -> Map<Spot, Edge> {
   tracer.number_points()
   tracer.check_cut_floors()
   pits = tracer.pits_by_line()
+  tracer.check_shared_sides(pits)
   var edges = Map<Spot, Edge>(), drawn_lines = Set<Size>()
   for y, row in wall.rows {
     for x, cell in row.cells {

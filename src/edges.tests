@@ -61,6 +61,20 @@ test "a number is refused if both the sides over it go on down" {
     == "line 2, column 5: this number isn't on a pit's edge"
 }
 
+test "two sides of one pit may end on the same number" {
+  expect traced([`[ ]`, `007`]) == ["7.7", "..."]
+  expect traced([`\ /\ /`, `7 07 7`]) == ["7.77.7", "......"]
+  expect traced([`\ /\ [1]`, `7 07`]) == ["7.77.111", "...."]
+}
+
+test "a side that ends on a shared number is refused if its row shows that it's another pit's" {
+  shared = "this number is under the sides of two pits, so give each its own"
+  expect refusal([`[ ][ ]`, `1 12 2`]) == "line 2, column 3: {shared}"
+  expect refusal([` [ ][ ]`, `11 11 2`]) == "line 2, column 4: {shared}"
+  expect refusal([`[ ][ ]`, `2 11 11`]) == "line 2, column 3: {shared}"
+  expect refusal([`[[`, `11`]) == "line 2, column 1: {shared}"
+}
+
 test "a point takes a number that has any digit under either mark" {
   point = each(` \/ `, ` \] `, ` [/ `, ` [] `)
   expect traced([point, each(` 7  `, `  7 `, `07  `, ` 07 `, `  07`, `0007`)]) == [".77.", "...."]

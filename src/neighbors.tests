@@ -1,4 +1,4 @@
-// Draws a pointed cut next to another cut in every position, however crowded their numbers are.
+// Draws one cut next to another in every position, however crowded their numbers are.
 import ./drawing { Drawing }
 import ./edges { EdgeError, trace_edges }
 
@@ -55,14 +55,21 @@ fn are_apart(first: Ink, second: Ink, gap: Int) -> Bool {
   )
 }
 
+// A cut with no floor has its number twice, so this reads only the first.
 fn number_in(ink: Ink) -> Int? {
-  ink.values().filter(character => character.is_digit()).map(digit => "{digit}").join("").to_int()
+  (y, start) = try ink.keys().first_where(spot => ink[spot].is_digit())
+  var digits = ""
+  while ink.get((y, start + digits.size)) is some(digit) and digit.is_digit() {
+    digits.push_char(digit)
+  }
+
+  digits.to_int()
 }
 
-fn expect_own_number(pointed: Ink, neighbor: Ink, are_both_numbered: Bool) {
-  text = wall_text(pointed, neighbor)
+fn expect_own_number(fixed: Ink, neighbor: Ink, are_both_numbered: Bool) {
+  text = wall_text(fixed, neighbor)
   edges = trace_edges(Drawing.read(text)) catch EdgeError(e) {
-    if are_both_numbered and are_apart(pointed, neighbor, 1) {
+    if are_both_numbered and are_apart(fixed, neighbor, 1) {
       expect "{e.message()} in\n{text}" == ""
     }
 
@@ -70,19 +77,29 @@ fn expect_own_number(pointed: Ink, neighbor: Ink, are_both_numbered: Bool) {
   }
 
   for spot, edge in edges {
-    if pointed.has(spot) { expect (text, some(edge.pit)) == (text, number_in(pointed)) }
+    if fixed.has(spot) and edge.pit != number_in(fixed) {
+      expect "pit {edge.pit} at {spot} in\n{text}" == ""
+    }
+  }
+}
+
+fn slide_past(fixed_cut: [Text], cut: [Text]) {
+  fixed = ink_of(fixed_cut, '1', 3, 7)
+  for top in 0..7 {
+    for left in 0..14 {
+      neighbor = ink_of(cut, '2', top, left)
+      are_both_numbered = number_in(fixed) is not none and cut.any(row => row.contains("#"))
+      if are_apart(fixed, neighbor, 0) { expect_own_number(fixed, neighbor, are_both_numbered) }
+    }
   }
 }
 
 test "a pointed cut is read if it stands clear, and never takes its neighbor's number" {
   set_time_limit(120s)
-  pointed = ink_of(each(pointed_cuts), '1', 3, 7)
-  cut = each(pointed_cuts + other_cuts)
-  for top in 0..7 {
-    for left in 0..14 {
-      neighbor = ink_of(cut, '2', top, left)
-      are_both_numbered = number_in(pointed) is not none and cut.any(row => row.contains("#"))
-      if are_apart(pointed, neighbor, 0) { expect_own_number(pointed, neighbor, are_both_numbered) }
-    }
-  }
+  slide_past(each(pointed_cuts), each(pointed_cuts + other_cuts))
+}
+
+test "so is a numbered cut that has no point" {
+  set_time_limit(120s)
+  slide_past(each(other_cuts), each(pointed_cuts + other_cuts))
 }

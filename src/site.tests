@@ -387,7 +387,7 @@ fn Site.may_be_refused(self, error: EdgeError) -> Bool {
   match error {
     :fork(_) | :no_number(_) => not @style.has_gaps
     :two_numbers(_, _, _) => not @style.has_gaps or has_doubt
-    :shared_number(_) => has_doubt
+    :shared_number(_) | :number_of_two_pits(_) => has_doubt
     :stray_number(_) | :number_too_large(_) => false
   }
 }
