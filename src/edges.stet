@@ -136,21 +136,23 @@ fn Tracer.side_over_tag(self, y: Int, x: Int) -> Side? {
   if joins_right(@wall, y - 1, min(x, x + side.inward)) { none } else { side }
 }
 
-// The sides that stand over a tag, each with its column, if there are several of them.
-fn Tracer.sides_sharing(self, y: Int, start: Int) -> List<(Side, Int)> {
+// The sides that stand over the tag that begins here, each with its column.
+fn Tracer.sides_over(self, y: Int, start: Int) -> List<(Side, Int)> {
   var sides = List<(Side, Int)>(), x = start
   while @tags.has((y, x)) {
     if @side_over_tag(y, x) is some(side) { sides.push((side, x)) }
     x += 1
   }
 
-  if sides.size > 1 { sides } else { [] }
+  sides
 }
 
 // A long number may run on under another edge's side. If that side can go on down, it does.
 fn Tracer.find_passing_sides(edit self) {
   for ((y, start), _) in copy @numbers {
-    for (side, x) in @sides_sharing(y, start) {
+    sides = @sides_over(y, start)
+    if sides.size < 2 { continue }
+    for (side, x) in sides {
       if side_of(@wall.at(y, x + side.inward)) == side { @passing.add((y - 1, x)) }
     }
   }
@@ -246,8 +248,9 @@ fn next_side_inward(wall: Drawing, side: Side, y: Int, start: Int) -> (Side, Int
 // own far side or the near side of a later pit, so anything else shows that they aren't.
 fn Tracer.check_shared_sides(edit self, pits: Map<Size, Int>) {
   for ((y, start), number) in copy @numbers {
-    for (side, x) in @sides_sharing(y, start) {
-      if @passing.has((y - 1, x)) { continue }
+    ending = @sides_over(y, start).filter(((_, x)) => not @passing.has((y - 1, x)))
+    if ending.size < 2 { continue }
+    for (side, x) in ending {
       (next, column) = next_side_inward(@wall, side, y - 1, x) else continue
       next_pit = pits.get(@line_at((y - 1, column))) else continue
       if (next_pit == number) != (next != side) {

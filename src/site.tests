@@ -441,6 +441,12 @@ test "a number that runs on under another edge's side never gives it to the wron
   expect read_with_passing_side > 25
 }
 
+test "a side that's alone in ending on its number keeps it, whatever it faces across a gap" {
+  style = Style { has_every_ending: true, has_long_numbers: true }
+  expect is_read_truly(each(33682, 71026), Style { ..style, has_gaps: true })
+  expect is_read_truly(36989, style)
+}
+
 test "a wall is read when a thin stake-hole has no room for its number, and is rubbed out" {
   expect is_read_truly(223136, Style { has_gaps: true, has_every_ending: true })
 }

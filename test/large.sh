@@ -37,3 +37,19 @@ BEGIN { row("AAAAAA"); row("B\\FF/B"); row("BB\\/BB"); row("B#") }' > wall
 "$PROGRAM" wall > out
 test "$(wc -l < out)" -eq 10004
 test "$(grep -c '^pit [0-9]*  B$' out)" -eq 10000
+
+# 10,000 pits whose numbers run on under the side of the next, which goes on down to its floor.
+awk 'function row(pattern,   pit, text) {
+  for (pit = 10001; pit <= 20000; pit++) {
+    text = pattern
+    gsub(/#/, pit, text)
+    sub(/%/, pit + 10000, text)
+    printf "%s", text
+  }
+  print ""
+}
+BEGIN { row("BBBBB[FFFF]\\GGGGGGG/"); row(".#.#\\%/.") }' > wall
+
+"$PROGRAM" wall > out
+test "$(wc -l < out)" -eq 20004
+test "$(grep '^G ' out | tr ',' '\n' | wc -l)" -eq 10000
