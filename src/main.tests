@@ -2,7 +2,7 @@
 import random
 import server/scenarios { CommandResult, run_command, write_file }
 import ./model { Century }
-import ./site { Style, made_up_site }
+import ./site { Style, is_read_truly, made_up_site }
 
 fn with_wall(wall: Str, scene: fn()) {
   scenarios.run(main, autostart: false, files: [("wall", "{wall}")], scene)
@@ -196,14 +196,17 @@ test "a long number doesn't make the next pit's fill later than its own pit" wit
 }
 
 fn expect_site_as_modeled(seed: u64, style: Style, finds: [(u8, Century)]) {
-  // A wall with no gaps may be refused, and then has no table.
-  dug = made_up_site(seed, Style { ..style, has_gaps: true })
+  dug = made_up_site(seed, style)
   expected = dug.model(finds)
   with_wall(dug.text(), () => {
     write_file("finds", expected.register())
     outcome = run_command("wall finds")
-    expect outcome.exit_code == 0 and outcome.stderr == ""
-    expected.expect_table(outcome.stdout)
+    if is_read_truly(seed, style) {
+      expect outcome.exit_code == 0 and outcome.stderr == ""
+      expected.expect_table(outcome.stdout)
+    } else {
+      expect outcome.exit_code == 1 and outcome.stdout == ""
+    }
   })
 }
 
@@ -220,7 +223,15 @@ test "so it does with finds scattered through the whole site" with scenarios {
   var rng = random.new(seed)
   centuries: List<Century> = [-3, -2, -1, 1, 2, 3]
   finds = List.filled_by(8, _ => (u8(rng.below(256)), centuries[rng.below(centuries.size)]))
-  expect_site_as_modeled(seed, Style { has_every_ending: true, has_split_deposits: true }, finds)
+  style = Style { has_gaps: each(true, false), has_every_ending: true, has_split_deposits: true }
+  expect_site_as_modeled(seed, style, finds)
+}
+
+test "a pit that was dug out again comes directly after the first" with scenarios {
+  expect_table(
+    [`A.[F].A`, `A.[2].A`, `A[_1_]A`],
+    ["Unit   Directly after", "F      pit 2", "pit 2  pit 1", "pit 1  A", "A      -"],
+  )
 }
 
 table Ink     | character: Char {

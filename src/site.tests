@@ -393,7 +393,7 @@ fn Site.may_be_refused(self, error: EdgeError) -> Bool {
 }
 
 // Where pits touch, a wall with no gaps may be refused, but never misread.
-fn is_read_truly(seed: u64, style: Style) -> Bool {
+pub fn is_read_truly(seed: u64, style: Style) -> Bool {
   site = made_up_site(seed, style)
   misreading = site.misreading() catch EdgeError(e) {
     if not site.may_be_refused(e) { expect "{e.message()} in\n{site.text()}" == "" }
