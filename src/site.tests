@@ -388,11 +388,12 @@ fn Site.may_be_refused(self, error: EdgeError) -> Bool {
     :fork(_) | :no_number(_) => not @style.has_gaps
     :two_numbers(_, _, _) => not @style.has_gaps or has_doubt
     :shared_number(_) | :number_of_two_pits(_) => has_doubt
-    :stray_number(_) | :number_too_large(_) => false
+    :stray_number(_) => not @style.has_gaps and has_doubt
+    :number_too_large(_) => false
   }
 }
 
-// Where pits touch, a wall with no gaps may be refused, but never misread.
+// A wall may be refused if pits touch with no gap or a number is in doubt, but never misread.
 pub fn is_read_truly(seed: u64, style: Style) -> Bool {
   site = made_up_site(seed, style)
   misreading = site.misreading() catch EdgeError(e) {
@@ -445,6 +446,12 @@ test "a side that's alone in ending on its number keeps it, whatever it faces ac
   style = Style { has_every_ending: true, has_long_numbers: true }
   expect is_read_truly(each(33682, 71026), Style { ..style, has_gaps: true })
   expect is_read_truly(36989, style)
+}
+
+test "a number is refused when its own side touches another pit's, and so seems to go on too" {
+  style = Style { has_every_ending: true, has_long_numbers: true }
+  site = made_up_site(each(525394, 570774), style)
+  expect site.misreading() fails EdgeError.stray_number(_)
 }
 
 test "a wall is read when a thin stake-hole has no room for its number, and is rubbed out" {
