@@ -10,6 +10,10 @@
   Here the drawing is refused.
 - **Is `[]` directly over a numbered point a cut of its own?** Here it's the upper part of the same
   thin stake-hole (rule 8). A second cut that's drawn just so, with no number, can't be told from that.
+- **Should a long number be refused when it runs on under another pit's side?** Here that side goes on
+  down if it can (rule 8). If either pit comes to a point, the drawing is refused, as above.
+- **May two sides end on one number?** Here they may, as in a narrow pit or a hump. So a side that was
+  left without a number takes a neighbor's long one, unless its row shows that it's another pit's.
 - **Should `\` directly over `[` count as one side?** Today it does. Where a slope runs off the end of
   the wall and no gap is left below it, that can give it a mark of an older pit's.
 
@@ -29,6 +33,11 @@
 - A pit has its own row and date in the sequence, but holds no finds.
 - Two pits whose edges touch are ordered by that only if both edges agree that one is inside the other.
 - A number that stands under a side or a point, and not in a floor, shows no contact.
+- A number is refused if several sides stand over it and they all go on down.
+- A number that several sides end on is refused if, going inward from one of them, the next side in
+  the row is another pit's far side or a near side of its own.
+- Two pits that each have a side within the other are a contradiction.
+- In a row that shows only one side of a pit, fill is ordered only by what it touches.
 - If finds tie for a unit's date, its own is named before an older unit's.
 - A find with no object or no year is refused. There's no year 0, and a minus sign isn't read as BC.
 - Only the first mistake in the input is reported, and then no table is printed.

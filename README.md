@@ -71,7 +71,7 @@ A pit's edge is a line of these marks. Whatever is between its two sides is its 
 - Write the pit's number in its floor, as in `\__12__/`. If a side has no floor, write the number
   directly under its last mark. If a later pit has split the edge, number each piece.
 - A long number may run on under another pit's side, if that side goes on down past it and neither
-  pit comes to a point.
+  pit comes to a point. Two sides may end on one number only if they're the same pit's.
 - Where the two sides meet in a point (`\/`, `\]`, `[/` or `[]`), the cut ends, and one number in the
   next row does for both. Any of its digits may be under either mark, but none under another edge's side.
 - A thin stake-hole may be `[]` for several rows, straight down to its numbered point.
@@ -102,19 +102,33 @@ The list is CSV, with the columns `deposit`, `object` and `earliest`. Others are
 written as `1250`, `AD 43`, `43 CE`, `300 BC` or `300 BCE`. A find from a pit goes under its fill's letter.
 
 ## What's proved, and what's tested
+The proofs begin once the drawing is a grid of cells and each mark has its pit. They end at the
+sequence and its dates, before those are printed. They don't rule out a crash.
+
 Proved, for every input:
-- Where two cells touch, the upper of two deposits is the later, and two that are side by side get
-  no order. Soil on the fill's side of an edge mark is later than its pit, and soil on the other
-  side is older.
-- The sequence has just the order that follows from the contacts that were found, and no link in it
-  is implied by others.
+- Two deposits have a contact just when one lies on the other, and the upper is the later. Sitting
+  side by side gives no order.
+- Soil on the fill's side of an edge mark is later than its pit, and soil on the other side is older.
+- All that's in a row between two facing sides of a pit is later than it, even fill that touches no edge.
+- Every contact comes from two cells that touch, or from a cell that has a side of the pit on each
+  hand. That the ground under a hump in a floor isn't fill is only tested.
+- The sequence has just the order that follows from the contacts. One unit is directly after another
+  just when the contacts order them and put nothing between them.
+- A wall is refused as a contradiction just when its contacts make some unit later than itself.
 - No unit's date precedes that of a find in it or in an older unit, or the date of an older unit.
   Every date is that of such a find.
 
-Checked on every run: each unit is listed above those that it has a link to.
+Checked on every run, since the sorting isn't proved: each unit that's drawn is listed once, above
+those that it has a link to, and a contradiction that's reported is a real loop of contacts. The proofs
+about the sequence and contradictions rest on those checks, which stop the program if they fail.
 
-Only tested: reading both files, tracing which pit a mark belongs to, going through the drawing for
-its contacts, fill that touches no edge, edges that touch each other, reporting contradictions, and
-printing the table. The tests compare the whole report with a slow model on walls of layers, and read
-thousands of made-up sites, whose true history is known, with pits that end in a floor, in a point or
-at the bottom of the dig. They also try a pointed cut in every position beside a few other cuts.
+Only tested: reading both files, tracing which pit a mark belongs to, the order of two edges that touch
+each other, which find is named in a tie, the wording of refusals, and printing the table.
+- Thousands of made-up sites, whose true history is known, are checked for every mark's pit and for
+  any link that's missed or made up. Their pits end in a floor, in a point or at the bottom of the dig,
+  their layers and fills lie side by side, and their numbers run on under other pits' sides.
+- The whole table, with its dates, is compared with a slow model, on walls of layers and on such sites.
+- Cuts of each ending are tried in every position beside a few others.
+
+Two rare drawings can still give a mark to the wrong pit, because they look just like sound ones.
+They're the last two questions in NOTES.md.
