@@ -1,5 +1,4 @@
 // Makes up a site's history, draws its wall, and checks what's read against what happened.
-import arrays
 import graph
 import random
 import unicode
@@ -293,11 +292,10 @@ fn Site.true_links(self) -> Set<Link> {
 
 // A side orders what's beside it, unless that's a floor or a side that faces the other way.
 fn Site.is_contact_with_right(self, y: Int, x: Int) -> Bool {
-  [has_left, has_right, has_floor] = arrays.map([`[\`, `]/`, `_0123456789`], marks => {
-    @has_one_of(marks, y, x) or @has_one_of(marks, y, x + 1)
-  })
-
-  has_left != has_right and not has_floor
+  pair = @cells[y][x..min(x + 2, width)]
+  has_left = pair.any(cell => cell.character is '[' | '\\')
+  has_right = pair.any(cell => cell.character is ']' | '/')
+  has_left != has_right and not pair.any(cell => cell.character is '_' | '0'..='9')
 }
 
 // Anything orders what's under it, unless either is an upright side.
