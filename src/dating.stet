@@ -68,6 +68,8 @@ pub fn limiting_finds(order: Order, finds: [Find]) -> List<Size?> {
   // Older units have lower ranks, so their limits are final by the time that they're read.
   for unit, links in order.below {
     invariant every rank, limit in limits { has_source(order, finds, rank, limit) }
+
+    // A limit only ever rises, so it never falls below one of the unit's own finds.
     invariant every index, find in finds { is_no_earlier(finds, limits[find.unit], index) }
     invariant every rank in 0..unit, older in order.below[rank] {
       is_no_earlier(finds, limits[rank], limits[older])
