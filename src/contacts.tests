@@ -53,6 +53,13 @@ test "the ground between two pits, or under a hump, isn't fill" {
   expect links_in_rows([`[FF___FF]`, `[1/AAA\_]`]) == "F>pit 1, pit 1>A"
 }
 
+test "nor is the ground under two humps that later pits have each taken a side from" {
+  expect links_in_rows([`[F[G]B[F]C[H]F]`, `[1[2]B[1]C[3]1]`])
+    == "F>pit 1, G>pit 2, H>pit 3, pit 1>B, pit 1>C, pit 2>B, pit 2>F, pit 3>C, pit 3>F"
+  expect links_in_rows([`[F[G]B.[F].C[H]F]`, `[1[2]B.[1].C[3]1]`])
+    == "F>pit 1, G>pit 2, H>pit 3, pit 2>B, pit 2>F, pit 3>C, pit 3>F"
+}
+
 test "a pit is later than an older pit's fill that it cuts" {
   expect links_in_rows([`[FF[G]`, `[_1[2]`]) == "F>pit 1, G>pit 2, pit 2>F"
 }
