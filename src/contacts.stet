@@ -180,13 +180,6 @@ spec fn is_side(row: [Feature?], x: Int, side: Side, pit: Unit) -> Bool {
   row.get(x) is some(some(:edge(edge))) and pit == :pit(edge.pit) and edge.mark.side() == side
 }
 
-// Whether a cell is the link's later unit, and has a side of the older one on each hand.
-spec fn is_flanked(row: [Feature?], x: Int, link: Link) -> Bool {
-  unit_in(row, x) == link.later
-    and (any left in 0..x { is_side(row, left, :left, link.older) })
-    and any right in x + 1..row.size { is_side(row, right, :right, link.older) }
-}
-
 // Whether these two sides of the pit face each other, with no other side of it between them.
 spec fn spans(row: [Feature?], pit: Unit, left: Int, right: Int) -> Bool {
   is_side(row, left, :left, pit)
@@ -194,6 +187,12 @@ spec fn spans(row: [Feature?], pit: Unit, left: Int, right: Int) -> Bool {
     and every x in left + 1..right {
       not is_side(row, x, :left, pit) and not is_side(row, x, :right, pit)
     }
+}
+
+// Whether a cell is the link's later unit, and lies between two facing sides of the older one.
+spec fn is_flanked(row: [Feature?], x: Int, link: Link) -> Bool {
+  unit_in(row, x) == link.later
+    and any left in 0..x, right in x + 1..row.size { spans(row, link.older, left, right) }
 }
 
 spec fn is_drawn(row: [Feature?], unit: Unit) -> Bool {
