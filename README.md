@@ -110,8 +110,8 @@ Proved, for every input:
   side by side gives no order.
 - Soil on the fill's side of an edge mark is later than its pit, and soil on the other side is older.
 - All that's in a row between two facing sides of a pit is later than it, even fill that touches no edge.
-- Every contact comes from two cells that touch, or from a cell that has a side of the pit on each
-  hand. That the ground under a hump in a floor isn't fill is only tested.
+- Every contact comes from two cells that touch, or from a cell between two facing sides of a pit.
+  So the ground under a hump in a floor isn't taken for fill, if its row shows a side of the hump.
 - The sequence has just the order that follows from the contacts. One unit is directly after another
   just when the contacts order them and put nothing between them.
 - A wall is refused as a contradiction just when its contacts make some unit later than itself.

@@ -180,13 +180,16 @@ spec fn is_side(row: [Feature?], x: Int, side: Side, pit: Unit) -> Bool {
   row.get(x) is some(some(:edge(edge))) and pit == :pit(edge.pit) and edge.mark.side() == side
 }
 
+// Whether the pit has a left side here, and no other side from there up to `end`.
+spec fn is_open(row: [Feature?], pit: Unit, left: Int, end: Int) -> Bool {
+  is_side(row, left, :left, pit) and every x in left + 1..end {
+    not is_side(row, x, :left, pit) and not is_side(row, x, :right, pit)
+  }
+}
+
 // Whether these two sides of the pit face each other, with no other side of it between them.
 spec fn spans(row: [Feature?], pit: Unit, left: Int, right: Int) -> Bool {
-  is_side(row, left, :left, pit)
-    and is_side(row, right, :right, pit)
-    and every x in left + 1..right {
-      not is_side(row, x, :left, pit) and not is_side(row, x, :right, pit)
-    }
+  is_open(row, pit, left, right) and is_side(row, right, :right, pit)
 }
 
 // Whether a cell is the link's later unit, and lies between two facing sides of the older one.
@@ -272,12 +275,12 @@ fn Contacts.note_enclosed(edit self, line: Int, row: [Feature?]) {
   claim adds_only_fill(old self, self, row)
   claim has_heirs(self, row, row.size)
 
-  var passed = List<(Unit, Size)>()    // each with its column
-  var open_pits = List<(Int, Size)>()  // each with the column of its left side
+  var passed = List<(Unit, Size)>()  // each with its column
+  var open_pits = Map<Int, Size>()   // each with the column of its nearest left side
   for x, cell in row {
     invariant is_left_to_right(passed)
     invariant every entry in passed { entry.1 < x and unit_in(row, entry.1) == entry.0 }
-    invariant every open in open_pits { open.1 < x and is_side(row, open.1, :left, :pit(open.0)) }
+    invariant every pit, left in open_pits { left < x and is_open(row, :pit(pit), left, x) }
     invariant every done in 0..x {
       if unit_in(row, done) is some(unit) {
         passed.has((unit, done)) or has_heir(self, row, done, x - 1)
@@ -285,19 +288,17 @@ fn Contacts.note_enclosed(edit self, line: Int, row: [Feature?]) {
     }
 
     invariant every left in 0..x {
-      if unit_in(row, left) is some(:pit(pit)) and is_side(row, left, :left, :pit(pit)) {
-        open_pits.has((pit, left))
-          or any right in left..x { is_side(row, right, :right, :pit(pit)) }
+      if unit_in(row, left) is some(:pit(pit)) and is_open(row, :pit(pit), left, x) {
+        open_pits.get(pit) == left
       }
     }
 
     feature = cell else continue
     if feature is :edge(edge) and edge.mark.side() == Side.left {
-      open_pits.push((edge.pit, x))
+      open_pits[edge.pit] = x
     } else if feature is :edge(edge) and edge.mark.side() == Side.right {
       // Pits that began inside this one stay open. If one ends outside it, that's a contradiction.
-      if open_pits.find_last_where(open => open.0 == edge.pit) is some(depth) {
-        (_, left) = open_pits.remove(depth)
+      if open_pits.swap_remove(edge.pit) is some(left) {
         @note_fill(line, edit passed, edge.pit, left)
       }
     }
