@@ -16,6 +16,11 @@ test "reads a list as a spreadsheet saves it" {
   ]
 }
 
+test "columns that aren't read may share a name" {
+  expect read_finds("notes,deposit,object,earliest,Notes\nworn,B,coin,43,bag 7\n", units)
+    == [Find { unit: 0, object: "coin", earliest: 43 }]
+}
+
 test refusal {
   "deposit,object,earliest" => "accepted"
   "deposit,object,date"     => `line 1: the header has no column "earliest"`
