@@ -1,3 +1,5 @@
+import random
+
 const units: List<Unit> = [:deposit('B'), :pit(1), :deposit('A')]
 
 fn refusal(text: Str) -> Text {
@@ -19,6 +21,32 @@ test "reads a list as a spreadsheet saves it" {
 test "columns that aren't read may share a name" {
   expect read_finds("notes,deposit,object,earliest,Notes\nworn,B,coin,43,bag 7\n", units)
     == [Find { unit: 0, object: "coin", earliest: 43 }]
+}
+
+table Heading | text: Str   | entry: Str {
+  deposit     | "deposit"   | "B"
+  object      | "Object"    | "coin"
+  earliest    | " earliest" | "43"
+  notes       | "notes"     | "A"
+  loud_notes  | "NOTES"     | "1250"
+  blank       | ""          | "pin"
+}
+
+test "a header is read just when it names each of the three columns once" (
+  extras: List<Heading>,
+  seed: u64,
+) {
+  others = extras.filter(heading => heading is :notes | :loud_notes | :blank)
+  var headings = each(others, extras) + [:deposit, :object, :earliest]
+  var rng = random.new(seed)
+  rng.shuffle(edit headings)
+  header = headings.map(heading => heading.text).join(",")
+  text = "{header}\n{headings.map(heading => heading.entry).join(",")}\n"
+  if headings.size == others.size + 3 {
+    expect read_finds(text, units) == [Find { unit: 0, object: "coin", earliest: 43 }]
+  } else {
+    expect refusal(text) == "line 1: two columns have the same name"
+  }
 }
 
 test refusal {
