@@ -30,38 +30,51 @@ pub fn FindsError.message(self) -> Text {
   "line {@line}: {complaint}"
 }
 
-const columns: List<Text> = ["deposit", "object", "earliest"]
+// Where each cell that's read is in a row, and how many cells a row has.
+data Columns { deposit: Size, object: Size, earliest: Size, count: Size }
 
-fn cell(reader: csv.Reader, column: Str) -> Str {
-  unicode.trim(reader.get(column) else panic("the header was checked"))
+// The names are matched here, since csv's own reader refuses a repeat even in columns that we skip.
+fn read_header(header: [Text]) -> Columns {
+  names = header.map(name => name.trim().lower_ascii())
+  Columns {
+    deposit: column_named(names, "deposit"),
+    object: column_named(names, "object"),
+    earliest: column_named(names, "earliest"),
+    count: names.size,
+  }
 }
 
-fn read_find(reader: csv.Reader, units: [Unit], ranks: Map<Text, Size>) -> Find {
-  name = cell(reader, "deposit")
+fn column_named(names: [Text], wanted: Str) -> Size {
+  if names.count(name => name == wanted) > 1 { fail Problem.bad_csv(:duplicate_column) }
+  names.find_where(name => name == wanted) else fail Problem.missing_column(wanted)
+}
+
+fn read_find(row: [Text], columns: Columns, units: [Unit], ranks: Map<Text, Size>) -> Find {
+  if row.size != columns.count { fail Problem.bad_csv(:wrong_cell_count) }
+
+  name = unicode.trim(row[columns.deposit])
   unit = (ranks.get(name) else ranks.get("pit {name}")) else fail Problem.unknown_deposit(name)
   if units[unit] is :pit(_) { fail Problem.in_a_pit(units[unit].label()) }
 
-  object = cell(reader, "object")
+  object = unicode.trim(row[columns.object])
   if object.is_empty() { fail Problem.no_object }
 
-  year = cell(reader, "earliest")
+  year = unicode.trim(row[columns.earliest])
   earliest = read_year(year) else fail Problem.bad_year(year)
   Find { unit, object, earliest }
 }
 
 fn read_rows(text: Str, units: [Unit]) -> List<Find> {
-  var reader = csv.named_reader(text, ',')
-  reader.rename_columns(name => name.trim().lower_ascii())
-  if columns.first_where(name => not reader.names.has(name)) is some(name) {
-    fail FindsError { line: reader.line, problem: :missing_column(name) }
-  }
+  var reader = csv.reader(text, ',')
+  header = if reader.next() { copy reader.row } else { List<Text>() }
+  columns = read_header(header) catch problem { fail FindsError { line: reader.line, problem } }
 
   var ranks = Map<Text, Size>(), finds = List<Find>()
   for rank, unit in units { ranks[unit.label()] = rank }
   while reader.next() {
     // A spreadsheet saves an empty row as bare commas.
     if reader.row.all(entry => entry.is_blank()) { continue }
-    find = read_find(reader, units, ranks) catch problem {
+    find = read_find(reader.row, columns, units, ranks) catch problem {
       fail FindsError { line: reader.line, problem }
     }
 

@@ -62,5 +62,7 @@ test refusal_of_row {
   "A, ,43"           => "line 2: the object has no name"
   "\nA,coin,Roman"   => `line 3: "Roman" isn't a year such as 1250, AD 43 or 300 BC`
   "A,coin,"          => `line 2: "" isn't a year such as 1250, AD 43 or 300 BC`
+  "A,coin"           => "line 2: a row has a different number of cells than the header"
+  " \n,\nA,coin,43"  => "accepted"
   "A,coin,10,000 BC" => "line 2: a row has a different number of cells than the header"
 }
