@@ -103,6 +103,19 @@ test "dates are carried up through a pit, but not to the deposit beside" with sc
   })
 }
 
+test "an object's name is printed on one line, however it was typed" with scenarios {
+  with_wall("A\n", () => {
+    space = each("\n", "\r\n", "\t", " \n ")
+    write_file("finds", "deposit,object,earliest\nA,\"rim,{space}burnt\",43\n")
+    lines = [
+      "Unit  Not before  Because of       Directly after",
+      "A     AD 43       rim, burnt in A  -",
+    ]
+
+    expect run_command("wall finds") == CommandResult { stdout: "{lines.join("\n")}\n" }
+  })
+}
+
 test "a find that can't be placed is refused, and nothing is printed" with scenarios {
   with_wall("A\n", () => {
     write_file("finds", "deposit,object,earliest\nA,coin,43\nQ,pin,43\n")
