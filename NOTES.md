@@ -39,5 +39,6 @@
 - Two pits that each have a side within the other are a contradiction.
 - In a row that shows only one side of a pit, fill is ordered only by what it touches.
 - If finds tie for a unit's date, its own is named before an older unit's.
+- Line breaks, tabs and runs of spaces in an object's name are printed as one space.
 - A find with no object or no year is refused. There's no year 0, and a minus sign isn't read as BC.
 - Only the first mistake in the input is reported, and then no table is printed.

@@ -56,7 +56,7 @@ fn read_find(row: [Text], columns: Columns, units: [Unit], ranks: Map<Text, Size
   unit = (ranks.get(name) else ranks.get("pit {name}")) else fail Problem.unknown_deposit(name)
   if units[unit] is :pit(_) { fail Problem.in_a_pit(units[unit].label()) }
 
-  object = unicode.trim(row[columns.object])
+  object = unicode.words(row[columns.object]).join(" ")
   if object.is_empty() { fail Problem.no_object }
 
   year = unicode.trim(row[columns.earliest])
