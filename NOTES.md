@@ -1,6 +1,16 @@
 # Notes
 
 ## Open questions about the spec
+- **Is soil fill when its row shows only one side of the pit?** Here it's ordered only by what it
+  touches. So in `B[FFGG`, in a pit that runs off the wall and wasn't dug to its floor, G isn't put
+  after the pit, and gets no date from B. Counting all the soil on that hand as fill would misread a
+  pit with one rim lower than the other. The same goes for soil that's only in the row of numbers,
+  as J is in `3JJJ3`.
+- **Should a comment part the rows above and below it?** Here it doesn't, so that it can stand in the
+  middle of a wall. Two walls with only a title between them are then read as one on top of the other.
+- **Is the ground under a hump fill, once later pits have cut both the hump's sides away?** Here it is,
+  as B is in `[F[G]B[H]F]`, since the row looks like any other of the pit's. If the hump's top is
+  drawn, the wall is refused as a contradiction.
 - **How is a pit drawn?** The spec only says "special edges". Here each mark says which of its sides
   is inside the pit, and each edge carries its pit's number, so that pits can cut one another.
 - **Is a letter in two separate patches one deposit?** Here it is, since a pit splits a layer in two.
@@ -14,8 +24,10 @@
   down if it can (rule 8). If either pit comes to a point, the drawing is refused, as above.
 - **May two sides end on one number?** Here they may, as in a narrow pit or a hump. So a side that was
   left without a number takes a neighbor's long one, unless its row shows that it's another pit's.
-- **Should `\` directly over `[` count as one side?** Today it does. Where a slope runs off the end of
-  the wall and no gap is left below it, that can give it a mark of an older pit's.
+- **Should a piece of edge with no number join the edge that it touches?** Here it does, wherever the
+  two look like one line, as with `\` directly over `[`, or a side just below the end of a floor. If
+  it's another pit's, and was left with neither a number nor a gap, it's misread. That breaks rule 9
+  for a pointed cut. Asking for a number under every point would refuse one that's numbered on a ledge.
 
 ## Rules that must always hold
 1. A deposit that lies on another is later than it.
@@ -37,7 +49,7 @@
 - A number that several sides end on is refused if, going inward from one of them, the next side in
   the row is another pit's far side or a near side of its own.
 - Two pits that each have a side within the other are a contradiction.
-- In a row that shows only one side of a pit, fill is ordered only by what it touches.
+- A blank row in the list of finds is skipped. A second `deposit`, `object` or `earliest` column is refused.
 - If finds tie for a unit's date, its own is named before an older unit's.
 - Line breaks, tabs and runs of spaces in an object's name are printed as one space.
 - A find with no object or no year is refused. There's no year 0, and a minus sign isn't read as BC.

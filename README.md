@@ -56,9 +56,12 @@ read, and with 3 if output was lost.
   letter that's one column wide will do, such as `é` or `λ`.
 - A deposit is later than those directly under it. Touching at a side or a corner gives no order.
 - A space or `.` is air, stone or anything else that isn't recorded. No contact passes through it.
-- A line that begins with `# ` is a comment.
+- A line that begins with `# ` is a comment, and the rows above and below it still touch. To keep
+  two walls apart in one file, leave an empty line between them.
 
-A pit's edge is a line of these marks. Whatever is between its two sides is its fill.
+A pit's edge is a line of these marks. Whatever is between its two sides is its fill. In a row that
+shows only one side, soil is ordered only by what it touches, so if a pit runs off the wall, close it
+with a `[` or `]` there.
 
 | Mark | Is | The fill is | What it cut is |
 |-|-|-|-|
@@ -130,5 +133,5 @@ each other, which find is named in a tie, the wording of refusals, and printing 
 - The whole table, with its dates, is compared with a slow model, on walls of layers and on such sites.
 - Cuts of each ending are tried in every position beside a few others.
 
-Two rare drawings can still give a mark to the wrong pit, because they look just like sound ones.
-They're the last two questions in NOTES.md.
+A piece of edge that's left without its number isn't always refused. If it touches another pit's edge
+or number, it can be read as that pit's. See the last two questions in NOTES.md.
