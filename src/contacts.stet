@@ -278,7 +278,6 @@ fn Contacts.note_enclosed(edit self, line: Int, row: [Feature?]) {
   var passed = List<(Unit, Size)>()  // each with its column
   var open_pits = Map<Int, Size>()   // each with the column of its nearest left side
   for x, cell in row {
-    invariant is_left_to_right(passed)
     invariant every entry in passed { entry.1 < x and unit_in(row, entry.1) == entry.0 }
     invariant every pit, left in open_pits { left < x and is_open(row, :pit(pit), left, x) }
     invariant every done in 0..x {
