@@ -208,6 +208,82 @@ test "a long number doesn't make the next pit's fill later than its own pit" wit
   )
 }
 
+test "the fill of a pit that runs off the wall is dated by the ground that it cuts" with scenarios {
+  with_wall([`AAAAAAAAAA`, `BBB[FFFFFF`, `CCC[FFFHHH`, `CCC1......`].join("\n"), () => {
+    write_file("finds", "deposit,object,earliest\nB,coin,1200\nH,flint,3000 BC\n")
+    lines = [
+      "Unit   Not before  Because of  Directly after",
+      "A      AD 1200     coin in B   F",
+      "F      AD 1200     coin in B   H",
+      "H      AD 1200     coin in B   pit 1",
+      "pit 1  AD 1200     coin in B   B",
+      "B      AD 1200     coin in B   C",
+      "C      -           -           -",
+    ]
+
+    expect run_command("wall finds") == CommandResult { stdout: "{lines.join("\n")}\n" }
+  })
+}
+
+test "a pit that shows only its right side is earlier than its fill" with scenarios {
+  expect_table(
+    [`AAAAAAAAAA`, `FFFFFF/BBB`, `HHHFF/CCCC`, `.....1CCCC`],
+    [
+      "Unit   Directly after",
+      "A      F",
+      "F      H",
+      "H      pit 1",
+      "pit 1  B",
+      "B      C",
+      "C      -",
+    ],
+  )
+}
+
+test "so is a pit whose far side a later pit has cut away" with scenarios {
+  expect_table(
+    [`AAAAAAAAAAAA`, `B[FFFFF[G]BB`, `C[FFHHH[G]CC`, `C1.....[2]CC`],
+    [
+      "Unit   Directly after",
+      "A      G",
+      "G      pit 2",
+      "pit 2  F",
+      "F      H",
+      "H      pit 1",
+      "pit 1  B",
+      "B      C",
+      "C      -",
+    ],
+  )
+}
+
+test "so is a pit in a corner, which shows one side in each of two walls" with scenarios {
+  rows = [
+    `# North wall`,
+    `AAAAAAAA`,
+    `B[FFFFFF`,
+    `C[FFHHHH`,
+    `C1......`,
+    each("", "  ", ". ......"),
+    `# East wall`,
+    `AAAAAAAA`,
+    `HHHHHH]B`,
+    `JJJJHH]C`,
+    `......1C`,
+  ]
+
+  expect_table(rows, [
+    "Unit   Directly after",
+    "A      F",
+    "F      H",
+    "H      J",
+    "J      pit 1",
+    "pit 1  B",
+    "B      C",
+    "C      -",
+  ])
+}
+
 fn expect_site_as_modeled(seed: u64, style: Style, finds: [(u8, Century)]) {
   dug = made_up_site(seed, style)
   expected = dug.model(finds)
