@@ -206,6 +206,40 @@ spec fn is_shown(row: [Feature?], row_below: [Feature?], link: Link) -> Bool {
   any x in 0..row.size { touches(row, row_below, x, link) or is_flanked(row, x, link) }
 }
 
+// Whether all of the pit's side marks in this row's wall are on the one side.
+spec fn is_one_sided(wall: Drawing, edges: Map<Spot, Edge>, y: Int, pit: Int, side: Side) -> Bool {
+  every spot, edge in edges {
+    if edge.pit == pit and wall.is_same_wall(y, spot.0) and edge.mark.side() is some(other) {
+      other == side
+    }
+  }
+}
+
+// Whether this cell is on the fill's hand of a side mark, with only soil from the mark up to it.
+spec fn is_in_reach(wall: Drawing, mark: Spot, side: Side, x: Int) -> Bool {
+  (y, start) = mark
+  match side {
+    :left => start < x and every column in start + 1..=x { wall.at(y, column) is :soil(_) }
+    :right => x < start and every column in x..start { wall.at(y, column) is :soil(_) }
+  }
+}
+
+spec fn reaches(wall: Drawing, mark: Spot, side: Side, unit: Unit) -> Bool {
+  unit is :deposit(letter) and wall.rows.get(mark.0) is some(row) and any x in 0..row.cells.size {
+    row.cells[x] == :soil(letter) and is_in_reach(wall, mark, side, x)
+  }
+}
+
+// Whether the link's older unit is a one-sided pit, and one of its side marks reaches the later.
+spec fn is_one_sided_fill(wall: Drawing, edges: Map<Spot, Edge>, link: Link) -> Bool {
+  any spot, edge in edges {
+    link.older == :pit(edge.pit)
+      and edge.mark.side() is some(side)
+      and is_one_sided(wall, edges, spot.0, edge.pit, side)
+      and reaches(wall, spot, side, link.later)
+  }
+}
+
 spec fn Contacts.has_touching(self, row: [Feature?], row_below: [Feature?]) -> Bool {
   every link: Link {
     every x in 0..row.size {
@@ -357,10 +391,15 @@ fn contacts_in(wall: Drawing, edges: Map<Spot, Edge>) -> Contacts {
     fill_is_in_order(result, row_at(wall, edges, y))
   }
 
+  // A pit is earlier than its fill where a wall shows only one side of it, too.
+  claim every link: Link {
+    if is_one_sided_fill(wall, edges, link) { result.links.has(link) }
+  }
+
   // Nothing else makes a link.
   claim every link: Link {
     if result.links.has(link) {
-      any y in 0..wall.rows.size {
+      is_one_sided_fill(wall, edges, link) or any y in 0..wall.rows.size {
         is_shown(row_at(wall, edges, y), row_at(wall, edges, y + 1), link)
       }
     }

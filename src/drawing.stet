@@ -32,6 +32,15 @@ pub data Row { line: Int, cells: List<Cell> }
 
 pub data Drawing { rows: List<Row> }
 
+spec fn Drawing.is_blank_row(self, y: Int) -> Bool {
+  @rows.get(y) is some(row) and every cell in row.cells { cell is :blank }
+}
+
+// Blank rows part a drawing into walls. Each counts here as the top of the wall below it.
+pub spec fn Drawing.is_same_wall(self, first: Int, second: Int) -> Bool {
+  every y in min(first, second) + 1..=max(first, second) { not @is_blank_row(y) }
+}
+
 pub type DrawingError = unknown_character(Place, Char) | no_deposits
 
 pub fn DrawingError.message(self) -> Text {

@@ -284,6 +284,7 @@ fn Site.true_links(self) -> Set<Link> {
       if @is_contact_with_right(y, x) { pairs.add((event, @event_at(y, x + 1))) }
       if @is_contact_with_below(y, x) { pairs.add((event, @event_at(y + 1, x))) }
       for column in x + 1..(@far_side(y, x) else x) { pairs.add((event, @event_at(y, column))) }
+      for column in @one_sided_fill(y, x) { pairs.add((event, @event_at(y, column))) }
     }
   }
 
@@ -312,6 +313,25 @@ fn Site.link_by_history(self, first: Size, second: Size) -> Link? {
 fn Site.far_side(self, y: Int, x: Int) -> Int? {
   if not @has_one_of(`[\`, y, x) { return none }
   @cells[y].find_where(cell => cell.event == @cells[y][x].event and cell.character is ']' | '/')
+}
+
+// If this cell is a side of a one-sided pit, the columns of the soil that runs inward from it.
+fn Site.one_sided_fill(self, y: Int, x: Int) -> List<Int> {
+  if not @has_one_of(`[\/]`, y, x) { return [] }
+  (step, far_marks) = if @has_one_of(`[\`, y, x) { (1, `]/`) } else { (-1, `[\`) }
+  event = @cells[y][x].event
+  has_far_side = @lines[event].any(((row, column)) => {
+    @shows(event, row, column) and @has_one_of(far_marks, row, column)
+  })
+
+  if has_far_side { return [] }
+  var columns = List<Int>(), next = x + step
+  while 0 <= next < width and unicode.is_letter(@cells[y][next].character) {
+    columns.push(next)
+    next += step
+  }
+
+  columns
 }
 
 fn older_units(links: [Link], unit: Unit) -> Set<Unit> {
