@@ -1,11 +1,6 @@
 # Notes
 
 ## Open questions about the spec
-- **Is soil fill when its row shows only one side of the pit?** Here it's ordered only by what it
-  touches. So in `B[FFGG`, in a pit that runs off the wall and wasn't dug to its floor, G isn't put
-  after the pit, and gets no date from B. Counting all the soil on that hand as fill would misread a
-  pit with one rim lower than the other. The same goes for soil that's only in the row of numbers,
-  as J is in `3JJJ3`.
 - **Should a comment part the rows above and below it?** Here it doesn't, so that it can stand in the
   middle of a wall. Two walls with only a title between them are then read as one on top of the other.
 - **Is the ground under a hump fill, once later pits have cut both the hump's sides away?** Here it is,
@@ -31,8 +26,9 @@
 
 ## Rules that must always hold
 1. A deposit that lies on another is later than it.
-2. A pit is later than everything it cuts, and earlier than its fill.
-3. Deposits that only sit side by side get no order from that contact.
+2. A pit is later than everything it cuts, and earlier than its fill, also where a wall shows only one
+   side of it. The README says what counts as fill.
+3. Deposits that only sit side by side get no order from that contact, inside a pit too.
 4. The sequence holds all the order that the contacts show and no more, with no redundant link.
 5. No deposit's earliest date precedes that of a find within it, or of a deposit known to be older.
 6. Every date comes from a real find, in that deposit or an older one.

@@ -59,9 +59,7 @@ read, and with 3 if output was lost.
 - A line that begins with `# ` is a comment, and the rows above and below it still touch. To keep
   two walls apart in one file, leave an empty line between them.
 
-A pit's edge is a line of these marks. Whatever is between its two sides is its fill. In a row that
-shows only one side, soil is ordered only by what it touches, so if a pit runs off the wall, close it
-with a `[` or `]` there.
+A pit's edge is a line of these marks. Whatever is between its two sides is its fill.
 
 | Mark | Is | The fill is | What it cut is |
 |-|-|-|-|
@@ -100,6 +98,28 @@ DDD\/DDDD5DDDD\/DD
 DDDD4DDDDDDDDD6DDD
 ```
 
+### A pit with one side
+A pit may run off the end of a wall, or lose its far side to a later pit. It's one-sided in a wall if
+all its side marks there are left sides, or all are right sides. Each wall is judged alone, since a pit
+in a trench's corner shows one side in each of two.
+
+From each side mark of such a pit, every deposit along the row on the fill's hand is its fill, up to
+the first mark, digit, space or dot, or the row's end. So both F and H are later than pit 1 here:
+
+```
+AAAAAAAAAA
+BBB[FFFFFF
+CCC[FFFHHH
+CCC1......
+```
+
+If that makes a contradiction, as `B[FFB` does, the wall is refused. The rule has limits. This soil is
+ordered only by what it touches, so it may get no date from the ground that the pit cuts:
+- Soil in a row that shows one side, if the pit shows both hands anywhere in that wall, as it does
+  where one rim is lower than the other.
+- Soil in the row of numbers, as J is in `3JJJ3`.
+- Soil beyond a stone or a ledge, as H is in `[FF.HH` and in `\_FFHH`.
+
 ## Listing finds
 The list is CSV, with the columns `deposit`, `object` and `earliest`. Others are ignored. A year is
 written as `1250`, `AD 43`, `43 CE`, `300 BC` or `300 BCE`. A find from a pit goes under its fill's letter.
@@ -113,8 +133,11 @@ Proved, for every input:
   side by side gives no order.
 - Soil on the fill's side of an edge mark is later than its pit, and soil on the other side is older.
 - All that's in a row between two facing sides of a pit is later than it, even fill that touches no edge.
-- Every contact comes from two cells that touch, or from a cell between two facing sides of a pit.
-  So the ground under a hump in a floor isn't taken for fill, if its row shows a side of the hump.
+- If a pit is one-sided in a wall, all the soil that runs unbroken from one of its side marks, on the
+  fill's hand, is later than it.
+- Every contact comes from two cells that touch, from a cell between two facing sides of a pit, or from
+  such a run of soil. So the ground under a hump in a floor isn't taken for fill, if its row shows a
+  side of the hump.
 - The sequence has just the order that follows from the contacts. One unit is directly after another
   just when the contacts order them and put nothing between them.
 - A wall is refused as a contradiction just when its contacts make some unit later than itself.

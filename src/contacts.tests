@@ -43,6 +43,29 @@ test "fill that touches no edge is still later than its pit" {
   expect links_in_rows([`[.P.[G].]`, `1...[2].1`]) == "G>pit 2, P>pit 1, pit 2>pit 1"
 }
 
+test "a one-sided pit's fill runs to the row's end, and gets no order from sitting side by side" {
+  expect links_in_rows([`BA[FGH`, `..1`]) == "F>pit 1, G>pit 1, H>pit 1, pit 1>A"
+  expect links_in_rows([`HGF]AB`, `...1`]) == "F>pit 1, G>pit 1, H>pit 1, pit 1>A"
+}
+
+test "a space, a dot, a mark or a digit stops it" {
+  expect links_in_rows([each(`[FG H`, `[FG.H`), `1`]) == "F>pit 1, G>pit 1"
+  expect links_in_rows([`[FG_2H`, `1`]) == "F>pit 1, G>pit 1"
+  expect links_in_rows([`...[]`, `[FG2H`, `1`]) == "F>pit 1, G>pit 1"
+  expect links_in_rows([`[FG[HJ`, `1..2`]) == "F>pit 1, G>pit 1, H>pit 2, J>pit 2, pit 2>G"
+  expect links_in_rows([`\_FG`, `..[`, `..1`]) == ""
+}
+
+test "a pit may be one-sided in one wall, and show both sides in another" {
+  expect links_in_rows([`[1]`, each("", " ", ". ."), `[FG`, `1`]) == "F>pit 1, G>pit 1"
+  expect links_in_rows([`[1]`, `...A`, `[FG`, `1`]) == "F>pit 1"
+}
+
+test "soil that's only in the row of numbers isn't counted as fill" {
+  expect links_in_rows([`[HHH]`, `3JJJ3`]) == "H>J, H>pit 3"
+  expect links_in_rows([`[HHH`, `3JJJ`]) == "H>J, H>pit 3"
+}
+
 test "what's between the sides of two pits that cross is later than both" {
   expect links_in_rows([`[.A.[.B.].C.]`, `1...2...1...2`])
     == "A>pit 1, B>pit 1, C>pit 2, pit 1>pit 2, pit 2>pit 1"

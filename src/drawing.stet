@@ -10,6 +10,13 @@ pub table Side | inward: Int {
   right        | -1
 }
 
+pub fn Side.opposite(self) -> Side {
+  match self {
+    :left => :right
+    :right => :left
+  }
+}
+
 pub fn Mark.side(self) -> Side? {
   match self {
     :left_wall | :left_slope => :left
@@ -29,6 +36,8 @@ Place is Shown {
 
 // Rows may differ in length. `line` is kept because comments take up lines but aren't rows.
 pub data Row { line: Int, cells: List<Cell> }
+
+fn Row.is_blank(self) -> Bool { @cells.all(cell => cell is :blank) }
 
 pub data Drawing { rows: List<Row> }
 
@@ -109,6 +118,26 @@ pub fn Drawing.at(self, row: Int, column: Int) -> Cell {
   } else {
     :blank
   }
+}
+
+// For each row, the top row of its wall.
+pub fn Drawing.wall_tops(self) -> List<Size> {
+  claim result.size == @rows.size
+  claim every first in 0..@rows.size, second in 0..@rows.size {
+    (result[first] == result[second]) == @is_same_wall(first, second)
+  }
+
+  var tops = List<Size>(), top: Size = 0
+  for y, row in @rows {
+    invariant top == (tops.last() else 0)
+    invariant every done in 0..y { tops[done] <= done and @is_same_wall(tops[done], done) }
+    invariant every done in 0..y { tops[done] == 0 or @is_blank_row(tops[done]) }
+
+    if row.is_blank() { top = y }
+    tops.push(top)
+  }
+
+  tops
 }
 
 pub fn Drawing.place(self, row: Size, column: Size) -> Place {

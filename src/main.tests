@@ -284,6 +284,48 @@ test "so is a pit in a corner, which shows one side in each of two walls" with s
   ])
 }
 
+test "a pit with one rim lower than the other isn't one-sided" with scenarios {
+  expect_table(
+    [`AAAAAAAAA`, `B[FFFFXXX`, `C[FFF]CCC`, `C[_1_]CCC`],
+    [
+      "Unit   Directly after",
+      "A      F, X",
+      "F      pit 1",
+      "pit 1  B",
+      "B      C",
+      "X      C",
+      "C      -",
+    ],
+  )
+}
+
+test "soil beyond a stone isn't counted as a one-sided pit's fill" with scenarios {
+  expect_table(
+    [`AAAAAAAAAA`, `BBB[FFFFFF`, `CCC[FF.HHH`, `CCC1......`],
+    [
+      "Unit   Directly after",
+      "A      F",
+      "F      pit 1, H",
+      "pit 1  B",
+      "B      C",
+      "C      -",
+      "H      -",
+    ],
+  )
+}
+
+test "a one-sided pit whose fill runs on into the ground that it cut is refused" with scenarios {
+  with_wall([`AAAAAAAAAA`, `BBB[FFFBBB`, `CCC1......`].join("\n"), () => {
+    steps = [
+      "pit 1 is later than B at line 2, column 3",
+      "B is later than pit 1 at line 2, column 8",
+    ]
+
+    expect run_command("wall")
+      == refused(1, "wall: these contacts contradict each other: {steps.join("; ")}")
+  })
+}
+
 fn expect_site_as_modeled(seed: u64, style: Style, finds: [(u8, Century)]) {
   dug = made_up_site(seed, style)
   expected = dug.model(finds)

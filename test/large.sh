@@ -53,3 +53,12 @@ BEGIN { row("BBBBB[FFFF]\\GGGGGGG/"); row(".#.#\\%/.") }' > wall
 "$PROGRAM" wall > out
 test "$(wc -l < out)" -eq 20004
 test "$(grep '^G ' out | tr ',' '\n' | wc -l)" -eq 10000
+
+# 10,000 pits in corners, each with a left side in one wall and a right side in the next.
+awk 'BEGIN {
+  for (pit = 10001; pit <= 20000; pit++) print "B[FFGG\n." pit "\n\nHHFF]B\n" pit "\n"
+}' > wall
+
+"$PROGRAM" wall > out
+test "$(wc -l < out)" -eq 10005
+test "$(grep '^[GH] ' out | tr ',' '\n' | wc -l)" -eq 20000
