@@ -39,7 +39,11 @@ pub data Row { line: Int, cells: List<Cell> }
 
 fn Row.is_blank(self) -> Bool { @cells.all(cell => cell is :blank) }
 
-pub data Drawing { rows: List<Row> }
+pub type Drawing { pub readonly rows: List<Row> }
+  // Rows that touch are on adjacent lines of the file, so no contact passes through a comment.
+  claim every y in 1..@rows.size {
+    @rows[y - 1].is_blank() or @rows[y].is_blank() or @rows[y].line == @rows[y - 1].line + 1
+  }
 
 spec fn Drawing.is_blank_row(self, y: Int) -> Bool {
   @rows.get(y) is some(row) and every cell in row.cells { cell is :blank }

@@ -17,6 +17,45 @@ test "a comment isn't a row, but counts as a line" {
   expect wall.place(1, 0) == Place { line: 4, column: 1 }
 }
 
+table Line | text: Str {
+  soil     | ".A"
+  edge     | "_"
+  number   | " 1"
+  empty    | ""
+  dots     | " . "
+  title    | "# wall"
+  hash     | "#"
+}
+
+// The number of the first line of the first run of comments that has a drawn row on either hand.
+fn first_misplaced_comment(lines: [Line]) -> Int? {
+  for above in 0..lines.size {
+    for below in above + 2..lines.size {
+      are_drawn = [above, below].all(at => lines[at] is :soil | :edge | :number)
+      if are_drawn and lines[above + 1..below].all(line => line is :title | :hash) {
+        return above + 2
+      }
+    }
+  }
+
+  none
+}
+
+test "comments are refused just when they stand between two rows that aren't blank" (
+  lines: List<Line>,
+) {
+  text = lines.map(line => "{line.text}\n").join("")
+  if first_misplaced_comment(lines) is some(number) {
+    expect refusal(text).starts_with("line {number}: a comment ")
+  } else if lines.has(:soil) {
+    numbers = List.filled_by(lines.size, at => at + 1)
+    expect Drawing.read(text).rows.map(row => row.line)
+      == numbers.filter(number => lines[number - 1] is not :title | :hash)
+  } else {
+    expect refusal(text) == "the drawing has no deposits"
+  }
+}
+
 expect Drawing.read("\u{feff}A\r\nB\r\n") == Drawing.read("A\nB")
 
 test refusal {
