@@ -1,8 +1,6 @@
 # Notes
 
 ## Open questions about the spec
-- **Should a comment part the rows above and below it?** Here it doesn't, so that it can stand in the
-  middle of a wall. Two walls with only a title between them are then read as one on top of the other.
 - **Is the ground under a hump fill, once later pits have cut both the hump's sides away?** Here it is,
   as B is in `[F[G]B[H]F]`, since the row looks like any other of the pit's. If the hump's top is
   drawn, the wall is refused as a contradiction.
@@ -36,6 +34,7 @@
 8. A cut that's drawn and numbered as the README says is read, whether it ends in a floor, in a point
    or at the bottom of the dig.
 9. A pointed cut never takes another pit's number, and is refused if it has none of its own.
+10. No contact passes through a comment.
 
 ## Other rules
 - A pit has its own row and date in the sequence, but holds no finds.

@@ -56,8 +56,9 @@ read, and with 3 if output was lost.
   letter that's one column wide will do, such as `é` or `λ`.
 - A deposit is later than those directly under it. Touching at a side or a corner gives no order.
 - A space or `.` is air, stone or anything else that isn't recorded. No contact passes through it.
-- A line that begins with `# ` is a comment, and the rows above and below it still touch. To keep
-  two walls apart in one file, leave an empty line between them.
+- A blank row is one that's empty, or has only spaces and dots. Blank rows part a file into walls.
+- A line that begins with `# ` is a comment. A comment, or several in a row, is refused if it's directly
+  between two rows and neither is blank. So leave an empty line between two walls, even if each has a title.
 
 A pit's edge is a line of these marks. Whatever is between its two sides is its fill.
 
@@ -125,10 +126,12 @@ The list is CSV, with the columns `deposit`, `object` and `earliest`. Others are
 written as `1250`, `AD 43`, `43 CE`, `300 BC` or `300 BCE`. A find from a pit goes under its fill's letter.
 
 ## What's proved, and what's tested
-The proofs begin once the drawing is a grid of cells and each mark has its pit. They end at the
-sequence and its dates, before those are printed. They don't rule out a crash.
+Apart from the first below, the proofs begin once the drawing is a grid of cells and each mark has its
+pit. They end at the sequence and its dates, before those are printed. They don't rule out a crash.
 
 Proved, for every input:
+- Two rows that touch, and aren't blank, have consecutive line numbers, so no contact passes through a
+  comment. Counting the lines, and accepting other comments, are only tested.
 - Two deposits have a contact just when one lies on the other, and the upper is the later. Sitting
   side by side gives no order.
 - Soil on the fill's side of an edge mark is later than its pit, and soil on the other side is older.

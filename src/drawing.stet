@@ -54,11 +54,15 @@ pub spec fn Drawing.is_same_wall(self, first: Int, second: Int) -> Bool {
   every y in min(first, second) + 1..=max(first, second) { not @is_blank_row(y) }
 }
 
-pub type DrawingError = unknown_character(Place, Char) | no_deposits
+pub type DrawingError =
+  | unknown_character(Place, Char)
+  | comment_between_rows(line: Int)
+  | no_deposits
 
 pub fn DrawingError.message(self) -> Text {
   match self {
     :unknown_character(place, character) => "{place}: {complaint_about(character)}"
+    :comment_between_rows(line) => "line {line}: a comment can't stand between two rows, so leave an empty line between two walls"
     :no_deposits => "the drawing has no deposits"
   }
 }
@@ -94,7 +98,14 @@ fn cell_for(character: Char) -> Cell? {
 // The space is required so that a row with stones drawn as ## is refused, and not skipped.
 fn is_comment(text: Str) -> Bool { text == "#" or text.starts_with("# ") }
 
+fn is_blank_line(text: Str) -> Bool {
+  text.chars.all(character => cell_for(character) == Cell.blank)
+}
+
 fn read_row(line: Int, text: Str) -> Row {
+  claim if succeeds { result.line == line }
+  claim if succeeds and is_blank_line(text) { result.is_blank() }
+
   var cells = List<Cell>()
   for character in text.chars {
     place = Place { line, column: cells.size + 1 }
@@ -108,7 +119,19 @@ fn read_row(line: Int, text: Str) -> Row {
 pub fn Drawing.read(text: Str) -> Drawing {
   var rows = List<Row>()
   for index, line_text in text.trim_prefix("\u{feff}").lines() {
-    if not is_comment(line_text) { rows.push(read_row(index + 1, line_text)) }
+    if is_comment(line_text) { continue }
+
+    // Nothing tells a second wall's title from a remark inside a wall. This is asked before the row
+    // is read, so that the earlier of two mistakes is reported.
+    line = index + 1
+    if rows.last() is some(above)
+        and line != above.line + 1
+        and not above.is_blank()
+        and not is_blank_line(line_text) {
+      fail DrawingError.comment_between_rows(above.line + 1)
+    }
+
+    rows.push(read_row(line, line_text))
   }
 
   if not rows.any(row => row.cells.any(cell => cell is :soil(_))) { fail DrawingError.no_deposits }

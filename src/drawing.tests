@@ -12,9 +12,20 @@ test "letters are deposits, and spaces, dots and the outside are blank" {
 }
 
 test "a comment isn't a row, but counts as a line" {
-  wall = Drawing.read("# north wall\nA\n#\nB\n")
-  expect wall.rows.size == 2
-  expect wall.place(1, 0) == Place { line: 4, column: 1 }
+  wall = Drawing.read("# north wall\nA\n\n#\nB\n")
+  expect wall.rows.size == 3
+  expect wall.place(2, 0) == Place { line: 5, column: 1 }
+}
+
+test "a comment may have a blank row, or an end of the file, on either hand" {
+  blank = each("", "  ", ". .", "\r")
+  expect refusal("# north\nA\n{blank}\n# south\n#\nB\n# end") == "accepted"
+  expect refusal("A\n# south\n#\n{blank}\nB") == "accepted"
+}
+
+test "of a misplaced comment and another mistake in a line, the first is reported" {
+  expect refusal(each("A\n#\n#\nB\n#\nC", "A\n#\nB?", "A\n#\n\t")).starts_with("line 2: a comment ")
+  expect refusal("A?\n#\nB").starts_with("line 1, column 2: ")
 }
 
 table Line | text: Str {
