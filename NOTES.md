@@ -1,26 +1,7 @@
 # Notes
 
 ## Open questions about the spec
-- **Is the ground under a hump fill, once later pits have cut both the hump's sides away?** Here it is,
-  as B is in `[F[G]B[H]F]`, since the row looks like any other of the pit's. If the hump's top is
-  drawn, the wall is refused as a contradiction.
-- **How is a pit drawn?** The spec only says "special edges". Here each mark says which of its sides
-  is inside the pit, and each edge carries its pit's number, so that pits can cut one another.
-- **Is a letter in two separate patches one deposit?** Here it is, since a pit splits a layer in two.
-- **What if the drawing contradicts itself?** Here it's refused, and the contacts at fault are named.
-- **Whose is a number that's under a pointed cut and another edge too,** as `12` is under the middle
-  of `\/\/`? Any digit under a point numbers it, but that could give it another pit's number (rule 9).
-  Here the drawing is refused.
-- **Is `[]` directly over a numbered point a cut of its own?** Here it's the upper part of the same
-  thin stake-hole (rule 8). A second cut that's drawn just so, with no number, can't be told from that.
-- **Should a long number be refused when it runs on under another pit's side?** Here that side goes on
-  down if it can (rule 8). If either pit comes to a point, the drawing is refused, as above.
-- **May two sides end on one number?** Here they may, as in a narrow pit or a hump. So a side that was
-  left without a number takes a neighbor's long one, unless its row shows that it's another pit's.
-- **Should a piece of edge with no number join the edge that it touches?** Here it does, wherever the
-  two look like one line, as with `\` directly over `[`, or a side just below the end of a floor. If
-  it's another pit's, and was left with neither a number nor a gap, it's misread. That breaks rule 9
-  for a pointed cut. Asking for a number under every point would refuse one that's numbered on a ledge.
+None.
 
 ## Rules that must always hold
 1. A deposit that lies on another is later than it.
@@ -33,10 +14,25 @@
 7. A drawing that contradicts itself, or a find that can't be placed, is refused and never guessed at.
 8. A cut that's drawn and numbered as the README says is read, whether it ends in a floor, in a point
    or at the bottom of the dig.
-9. A pointed cut never takes another pit's number, and is refused if it has none of its own.
+9. A pointed cut never takes another pit's number, and is refused if it has none of its own. The limit is
+   that an unnumbered piece of edge that lines up with another pit's may be read as that pit's.
 10. No contact passes through a comment.
 
 ## Other rules
+- Each mark says which of its sides is inside the pit, and each edge carries its pit's number, so that
+  pits can cut one another.
+- A letter in two separate patches is one deposit, since a pit splits a layer in two.
+- When a drawing contradicts itself, the refusal names the contacts at fault.
+- The ground under a hump is fill once later pits have cut both the hump's sides away, as B is in
+  `[F[G]B[H]F]`. If the hump's top is drawn, the wall is refused as a contradiction.
+- A number that's under a pointed cut and another edge too, as `12` is under the middle of `\/\/`, is refused.
+- `[]` directly over a numbered point is the upper part of the same thin stake-hole.
+- Where a long number runs on under another pit's side, that side goes on down if it can. If either pit
+  comes to a point, the drawing is refused.
+- Two sides may end on one number, as in a narrow pit or a hump. So a side that was left without a number
+  takes a neighbor's long one, unless its row shows that it's another pit's.
+- A piece of edge with no number joins the edge that it touches, wherever the two look like one line, as
+  with `\` directly over `[`, or a side just below the end of a floor.
 - A pit has its own row and date in the sequence, but holds no finds.
 - Two pits whose edges touch are ordered by that only if both edges agree that one is inside the other.
 - A number that stands under a side or a point, and not in a floor, shows no contact.

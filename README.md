@@ -160,4 +160,4 @@ each other, which find is named in a tie, the wording of refusals, and printing 
 - Cuts of each ending are tried in every position beside a few others.
 
 A piece of edge that's left without its number isn't always refused. If it touches another pit's edge
-or number, it can be read as that pit's. See the last two questions in NOTES.md.
+or number, it can be read as that pit's. NOTES.md says when.
