@@ -62,7 +62,8 @@ pub type DrawingError =
 pub fn DrawingError.message(self) -> Text {
   match self {
     :unknown_character(place, character) => "{place}: {complaint_about(character)}"
-    :comment_between_rows(line) => "line {line}: a comment can't stand between two rows, so leave an empty line between two walls"
+    :comment_between_rows(line) =>
+      "line {line}: a comment can't part two rows, so leave an empty line between two walls"
     :no_deposits => "the drawing has no deposits"
   }
 }

@@ -35,7 +35,7 @@ test "a wall that can't be read is refused" with scenarios {
 
 test "two walls with only a title between them are refused" with scenarios {
   with_wall("# North wall\nAAAA\nBBBB\n# South wall\nCCCC\nDDDD\n", () => {
-    complaint = "a comment can't stand between two rows, so leave an empty line between two walls"
+    complaint = "a comment can't part two rows, so leave an empty line between two walls"
     expect run_command("wall") == refused(1, "wall: line 4: {complaint}")
   })
 }
