@@ -4,13 +4,20 @@ import ./edges { Edge, Spot, trace_edges }
 
 part proofs/contacts
 
+// A context from the site's sheet. `width` is how many digits its own row gives its number.
+pub data Context { number: u32, width: u8, is_cut: Bool }
+
 // Something that has a place in the sequence. A pit is the act of digging, apart from its fill.
-pub type Unit = deposit(Char) | pit(Int)
+pub type Unit = deposit(Char) | pit(Int) | context(Context)
 
 pub fn Unit.label(self) -> Text {
   match self {
     :deposit(letter) => "{letter}"
     :pit(number) => "pit {number}"
+    :context(context) => {
+      number = Int(context.number).zero_pad(context.width)
+      if context.is_cut { "cut {number}" } else { number }
+    }
   }
 }
 

@@ -44,6 +44,7 @@ fn Model.name(self, unit: Size) -> Text {
   match @units[unit] {
     :deposit(letter) => "{letter}"
     :pit(number) => "pit {number}"
+    :context(_) => panic("the model has no sheet")
   }
 }
 
