@@ -23,9 +23,27 @@ pub fn Unit.label(self) -> Text {
 
 pub data Link { later: Unit, older: Unit }
 
+pub type Source = drawing(Place) | sheet(line: Int)
+
+Source is Shown {
+  fn text(self) -> Text {
+    match self {
+      :drawing(place) => "{place}"
+      :sheet(line) => "line {line}"
+    }
+  }
+}
+
+// A link as a file gives it, before any of its letters or pits is joined into a context.
+pub data Evidence { link: Link, source: Source }
+
+pub fn Evidence.statement(self) -> Text {
+  "{@link.later.label()} is later than {@link.older.label()} at {@source}"
+}
+
 pub data Contacts {
-  units: Set<Unit> = Set(),         // in reading order
-  links: Map<Link, Place> = Map(),  // each with the first place that shows it
+  units: Set<Unit> = Set(),            // in reading order
+  links: Map<Link, Evidence> = Map(),  // each with the first evidence for it
 }
 
 // Whether at most `length` contacts lead from `later` down to `older`, one after another.
@@ -280,7 +298,7 @@ fn features_in_row(wall: Drawing, edges: Map<Spot, Edge>, y: Size) -> List<Featu
 }
 
 fn Contacts.note(edit self, link: Link, place: Place) {
-  if not @links.has(link) { @links[link] = place }
+  if not @links.has(link) { @links[link] = Evidence { link, source: :drawing(place) } }
 }
 
 fn Contacts.note_touching(edit self, line: Int, row: [Feature?], row_below: [Feature?]) {

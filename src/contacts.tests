@@ -14,7 +14,8 @@ test "deposits that are side by side, corner to corner or apart get no order" {
 
 test "a link keeps the first place that shows it" {
   contacts = Contacts.of(Drawing.read("# wall\nAAA\n.BB"))
-  expect contacts.links.values() == [Place { line: 2, column: 2 }]
+  expect contacts.links.values().map(evidence => evidence.source)
+    == [:drawing(Place { line: 2, column: 2 })]
   expect contacts.units.keys() == [:deposit('A'), :deposit('B')]
 }
 

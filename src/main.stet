@@ -5,17 +5,22 @@ import system
 import ./contacts { Contacts }
 import ./drawing { Drawing }
 import ./finds { Find, read_finds }
+import ./joining
 import ./report
 import ./sequence { Sequence }
+import ./sheet { Sheet }
 
 // Reads a drawing of a trench wall, and prints the order of its layers and pits, latest first,
 // with the earliest date that the finds allow for each.
 data Options {
   wall: cli.FileOrDash,  // the drawing, or - for standard input
   finds: cli.File?,      // a CSV file with the columns deposit, object and earliest
+  contexts: cli.File?,   // a CSV file with the columns context, type, drawn and after
 }
 
-Options is cli.Cli { wall as "WALL", finds as "FINDS" }
+Options is cli.Cli {
+  wall as "WALL", finds as "FINDS", contexts as "--contexts SHEET"
+}
 
 // Why a run stopped, in words for the user.
 data Failure { exit_code: u8, message: Text }
@@ -36,12 +41,20 @@ fn read_text(path: Path?, file_name: Str) -> Text {
   bytes.into_text() else fail bad_input(file_name, "the file isn't UTF-8 text")
 }
 
-fn read_wall(file: cli.FileOrDash) -> Sequence {
+fn read_wall(file: cli.FileOrDash) -> (Contacts, Sequence) {
   name = if file.file() is none { "standard input" } else { file.text() }
   text = read_text(file.path(), name)
   wall = Drawing.read(text) catch e { fail bad_input(name, e.message()) }
   found = Contacts.of(wall) catch e { fail bad_input(name, e.message()) }
-  Sequence.of(found) catch e { fail bad_input(name, e.message()) }
+  sequence = Sequence.of(found) catch e { fail bad_input(name, e.message()) }
+  (found, sequence)
+}
+
+fn read_sheet(file: cli.File, drawn: Contacts) -> Sequence {
+  name = file.text()
+  text = read_text(file.path(), name)
+  sheet = Sheet.read(text, drawn.units) catch e { fail bad_input(name, e.message()) }
+  joining.sequence_of(drawn, sheet) catch e { fail bad_input(name, joining.explain(e, sheet)) }
 }
 
 fn read_register(file: cli.File, sequence: Sequence) -> List<Find> {
@@ -50,7 +63,10 @@ fn read_register(file: cli.File, sequence: Sequence) -> List<Find> {
 }
 
 fn run(options: Options) {
-  sequence = read_wall(options.wall)
+  // The wall is put in sequence alone first, so that its own contradiction isn't blamed on the
+  // sheet.
+  (drawn, wall_sequence) = read_wall(options.wall)
+  sequence = if options.contexts is some(file) { read_sheet(file, drawn) } else { wall_sequence }
   register = if options.finds is some(file) { read_register(file, sequence) } else { List<Find>() }
   output = report.sequence_table(sequence, register)
   io.with_stdout(print => print(output)) catch e {

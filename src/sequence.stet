@@ -1,7 +1,6 @@
 // Puts the units of a wall in sequence, or finds that its contacts contradict each other.
 import graph
-import ./contacts { Chain, Contacts, Link, Unit, chain_grows }
-import ./drawing { Place }
+import ./contacts { Chain, Contacts, Evidence, Link, Unit, chain_grows }
 import ./order { Order }
 
 part proofs/sequence
@@ -9,14 +8,11 @@ part proofs/sequence
 // A unit's position in `units` is its rank in `order`, so the oldest come first.
 pub data Sequence { units: List<Unit>, order: Order } where units.size == order.below.size
 
-// Links that lead round in a loop, each with a place that shows it.
-pub data Contradiction { steps: List<(Link, Place)> }
+// The evidence for each of some links that lead round in a loop.
+pub data Contradiction { steps: List<Evidence> }
 
 pub fn Contradiction.message(self) -> Text {
-  steps = @steps.map(((link, place)) => {
-    "{link.later.label()} is later than {link.older.label()} at {place}"
-  })
-
+  steps = @steps.map(step => step.statement())
   "these contacts contradict each other: {steps.join("; ")}"
 }
 
@@ -24,13 +20,13 @@ fn contradiction_in(contacts: Contacts, cycle: [Unit]) -> Contradiction {
   require not cycle.is_empty()
   claim contacts.shows_after(cycle[0], cycle[0])
 
-  var steps = List<(Link, Place)>()
+  var steps = List<Evidence>()
   for index, later in cycle {
     invariant index == 0 or contacts.shows_after(cycle[0], cycle[index % cycle.size])
 
     link = Link { later, older: cycle[(index + 1) % cycle.size] }
-    place = contacts.links.get(link) else panic("a cycle is made of the links that were given")
-    steps.push((link, place))
+    step = contacts.links.get(link) else panic("a cycle is made of the links that were given")
+    steps.push(step)
     proof chain_grows(contacts, cycle[0], link)
   }
 

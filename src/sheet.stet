@@ -14,6 +14,11 @@ pub data Sheet {
   afters: Map<Link, Int> = Map(),    // each with its line
 }
 
+// The unit that this one is part of. A letter or pit that isn't listed stays as it is.
+pub fn Sheet.unit_for(self, unit: Unit) -> Unit {
+  if @owners.get(unit) is some(entry) { :context(entry.context) } else { unit }
+}
+
 type Problem =
   | bad_number(Text)
   | bad_type(Text)

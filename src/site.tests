@@ -350,15 +350,19 @@ fn Site.misreading(self) -> Text? {
   }
 
   links = Contacts.of(wall).links
-  for link, place in links {
+  for link, evidence in links {
     later = @history.find(link.later) else panic("every unit has a history")
     older = @history.find(link.older) else panic("every unit has a history")
-    if later <= older { return "an order that's against history at {place}" }
+    if later <= older {
+      return "an order that's against history at {evidence.source}"
+    }
   }
 
   true_links = @true_links()
-  for link, place in links {
-    if not true_links.has(link) { return "an order that the wall doesn't show at {place}" }
+  for link, evidence in links {
+    if not true_links.has(link) {
+      return "an order that the wall doesn't show at {evidence.source}"
+    }
   }
 
   // What's in a pit that's inside another need only be linked to the inner one.
