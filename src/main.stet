@@ -50,24 +50,37 @@ fn read_wall(file: cli.FileOrDash) -> (Contacts, Sequence) {
   (found, sequence)
 }
 
-fn read_sheet(file: cli.File, drawn: Contacts) -> Sequence {
+fn read_sheet(file: cli.File, drawn: Contacts) -> (Sheet?, Sequence) {
   name = file.text()
   text = read_text(file.path(), name)
   sheet = Sheet.read(text, drawn.units) catch e { fail bad_input(name, e.message()) }
-  joining.sequence_of(drawn, sheet) catch e { fail bad_input(name, joining.explain(e, sheet)) }
+  sequence = joining.sequence_of(drawn, sheet) catch e {
+    fail bad_input(name, joining.explain(e, sheet))
+  }
+
+  (sheet, sequence)
 }
 
-fn read_register(file: cli.File, sequence: Sequence) -> List<Find> {
+fn read_register(file: cli.File, sequence: Sequence, sheet: Sheet?) -> List<Find> {
   text = read_text(file.path(), file.text())
-  read_finds(text, sequence.units) catch e { fail bad_input(file.text(), e.message()) }
+  read_finds(text, sequence.units, sheet) catch e { fail bad_input(file.text(), e.message()) }
 }
 
 fn run(options: Options) {
-  // The wall is put in sequence alone first, so that its own contradiction isn't blamed on the
-  // sheet.
+  // The wall is put in sequence alone first, so that a loop of its own isn't blamed on the sheet.
   (drawn, wall_sequence) = read_wall(options.wall)
-  sequence = if options.contexts is some(file) { read_sheet(file, drawn) } else { wall_sequence }
-  register = if options.finds is some(file) { read_register(file, sequence) } else { List<Find>() }
+  (sheet, sequence) = if options.contexts is some(file) {
+    read_sheet(file, drawn)
+  } else {
+    (none, wall_sequence)
+  }
+
+  register = if options.finds is some(file) {
+    read_register(file, sequence, sheet)
+  } else {
+    List<Find>()
+  }
+
   output = report.sequence_table(sequence, register)
   io.with_stdout(print => print(output)) catch e {
     fail Failure { exit_code: write_failed_code, message: "the output is incomplete: {e.text()}" }
