@@ -2,6 +2,7 @@
 import random
 import server/scenarios { CommandResult, run_command, write_file }
 import ./model { Century }
+import ./paperwork { made_up_paperwork }
 import ./site { Style, is_read_truly, made_up_site }
 
 fn with_wall(wall: Str, scene: fn()) {
@@ -605,5 +606,43 @@ test "a find in an unlisted context is refused, even if a pit has that number" w
     number = each("1", "9", "1234567890", "0000000007")
     expect run_with_finds(["{number},coin,AD 43"])
       == refused(1, "finds: line 2: the sheet has no context {number}")
+  })
+}
+
+// Returns whether the made-up sheet was accepted.
+fn is_sheet_accepted_as_modeled(seed: u64) -> Bool {
+  dug = made_up_site(seed, Style {
+    has_gaps: true,
+    has_every_ending: true,
+    has_split_deposits: true,
+  })
+
+  var paperwork = made_up_paperwork(seed, dug.model([]))
+  expected = paperwork.model()
+  write_file("wall", dug.text())
+  write_file("sheet", paperwork.sheet())
+  write_file("finds", expected.register())
+
+  outcome = run_command("wall finds --contexts sheet")
+  if expected.units.any(unit => expected.is_later(unit, unit)) {
+    expect outcome.exit_code == 1 and outcome.stdout == ""
+    paperwork.expect_real_loop(outcome.stderr)
+    return false
+  }
+
+  expect outcome.exit_code == 0 and outcome.stderr == ""
+  expected.expect_table(outcome.stdout)
+  true
+}
+
+test "a site with a sheet matches the model, or is refused with a real loop" with scenarios {
+  set_time_limit(120s)
+  with_wall("", () => {
+    var accepted = 0
+    for seed in 0..400 {
+      if is_sheet_accepted_as_modeled(u64(seed)) { accepted += 1 }
+    }
+
+    expect 100 < accepted < 300
   })
 }

@@ -1,5 +1,5 @@
 // Compares the whole report with a slow model that's written from the spec's words.
-import ./contacts { Contacts, Link, Unit }
+import ./contacts { Contacts, Context, Link, Unit }
 import ./drawing { Drawing }
 import ./finds { read_finds }
 import ./report
@@ -7,12 +7,13 @@ import ./sequence { Contradiction, Sequence }
 
 pub type Century = Int where -3 <= it <= 3 and it != 0
 
-// `bag` tells apart finds of the same date.
-data Pot { bag: Int, unit: Size, century: Century }
+// `bag` tells apart finds of the same date, and `label` is the name that the register gives the
+// unit.
+data Pot { bag: Int, unit: Size, label: Text, century: Century }
 
 // A unit is known by its position in `units`.
 pub type Model {
-  units: List<Unit>,
+  pub readonly units: List<Unit>,
   is_after: List<List<Bool>>,  // by the later unit, and then the older
   pots: List<Pot> = [],
 }
@@ -30,21 +31,39 @@ pub fn Model.new(take units: List<Unit>, links: Set<Link>) -> Model {
   Model { units, is_after }
 }
 
+pub fn Model.is_later(self, later: Unit, older: Unit) -> Bool {
+  @is_after[@position(later)][@position(older)]
+}
+
+pub fn Model.bury_in(edit self, unit: Unit, label: Str, century: Century) {
+  @pots.push(Pot { bag: @pots.size, unit: @position(unit), label, century })
+}
+
 // Each find comes with a number that picks one of the deposits.
 pub fn Model.bury(edit self, finds: [(u8, Century)]) {
-  deposits = @every_unit().filter(unit => @units[unit] is :deposit(_))
+  deposits = @units.filter(unit => unit is :deposit(_))
   for (pick, century) in finds {
-    @pots.push(Pot { bag: @pots.size, unit: deposits[Int(pick) % deposits.size], century })
+    unit = deposits[Int(pick) % deposits.size]
+    @bury_in(unit, name_of(unit), century)
   }
+}
+
+fn Model.position(self, unit: Unit) -> Size {
+  @units.find(unit) else panic("the model has that unit")
 }
 
 fn Model.every_unit(self) -> List<Size> { List.filled_by(@units.size, unit => unit) }
 
-fn Model.name(self, unit: Size) -> Text {
-  match @units[unit] {
+fn Model.name(self, unit: Size) -> Text { name_of(@units[unit]) }
+
+pub fn digits_of(context: Context) -> Text { "{context.number}".pad_start(context.width, '0') }
+
+pub fn name_of(unit: Unit) -> Text {
+  match unit {
     :deposit(letter) => "{letter}"
     :pit(number) => "pit {number}"
-    :context(_) => panic("the model has no sheet")
+    :context(context) if context.is_cut => "cut {digits_of(context)}"
+    :context(context) => digits_of(context)
   }
 }
 
@@ -53,7 +72,7 @@ fn date_text(century: Int) -> Text {
 }
 
 pub fn Model.register(self) -> Text {
-  lines = @pots.map(pot => "{@name(pot.unit)},pot {pot.bag},{date_text(pot.century)}\n")
+  lines = @pots.map(pot => "{pot.label},pot {pot.bag},{date_text(pot.century)}\n")
   "deposit,object,earliest\n{lines.join("")}"
 }
 
