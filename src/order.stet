@@ -23,9 +23,11 @@ pub spec fn Order.has_between(self, later: Int, older: Int) -> Bool {
   any middle in older + 1..later { @is_after(later, middle) and @is_after(middle, older) }
 }
 
-// Flags each unit that `unit` reaches by a chain of two or more links.
-fn Order.indirectly_below(self, unit: Size) -> List<Bool> {
-  require unit < @below.size
+// Flags each unit that `unit` reaches by a chain of two or more links. It follows only the links
+// that were `kept` for the older units, since a sheet may give far more that are redundant.
+fn Order.indirectly_below(self, unit: Size, kept: [List<Size>]) -> List<Bool> {
+  require unit < @below.size, kept.size == unit
+  proved require every done in 0..unit { keeps_needed_links(self, done, kept[done]) }
   claim result.size == unit
   claim every older in 0..unit { result[older] == @has_between(unit, older) }
 
@@ -36,15 +38,20 @@ fn Order.indirectly_below(self, unit: Size) -> List<Bool> {
   for middle in reverse 0..unit {
     invariant every older in 0..unit {
       is_indirect[older]
-        == any done in middle..unit { @is_after(unit, done) and @below[done].has(older) }
+        == any done in middle..unit { @is_after(unit, done) and kept[done].has(older) }
     }
 
-    prove (is_direct[middle] or is_indirect[middle]) == @is_after(unit, middle)
+    prove (is_direct[middle] or is_indirect[middle]) == @is_after(unit, middle) by {
+      between_by_last_link(self, kept, unit, middle)
+      prove is_indirect[middle] == @has_between(unit, middle)
+      prove is_direct[middle] == @below[unit].has(middle)
+    }
+
     if is_direct[middle] or is_indirect[middle] {
       spec before = is_indirect
-      for done, older in @below[middle] {
+      for done, older in kept[middle] {
         invariant every other in 0..unit {
-          is_indirect[other] == (before[other] or @below[middle][..done].has(other))
+          is_indirect[other] == (before[other] or kept[middle][..done].has(other))
         }
 
         is_indirect[older] = true
@@ -53,7 +60,7 @@ fn Order.indirectly_below(self, unit: Size) -> List<Bool> {
   }
 
   prove every older in 0..unit { is_indirect[older] == @has_between(unit, older) } by {
-    between_by_last_link(self, unit, older)
+    between_by_last_link(self, kept, unit, older)
   }
 
   is_indirect
@@ -78,7 +85,7 @@ pub fn Order.without_redundant_links(self) -> Order {
     invariant below.size == unit
     invariant every done in 0..unit { keeps_needed_links(self, done, below[done]) }
 
-    is_implied = @indirectly_below(unit)
+    is_implied = @indirectly_below(unit, below)
     below.push(@below[unit].filter(older => not is_implied[older]))
   }
 

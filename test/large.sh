@@ -62,3 +62,38 @@ awk 'BEGIN {
 "$PROGRAM" wall > out
 test "$(wc -l < out)" -eq 10005
 test "$(grep '^[GH] ' out | tr ',' '\n' | wc -l)" -eq 20000
+
+# 10,000 contexts that aren't drawn, each after the 200 before it, and with one find in the oldest.
+printf 'A\n' > wall
+awk 'BEGIN {
+  print "context,type,drawn,after"
+  for (context = 10000; context >= 1; context--) {
+    printf "%d,layer,,", context
+    for (older = context - 1; older >= 1 && older >= context - 200; older--) printf " %d", older
+    print ""
+  }
+}' > sheet
+printf 'deposit,object,earliest\n1,coin,43\n' > finds
+
+"$PROGRAM" wall finds --contexts sheet > out
+test "$(wc -l < out)" -eq 10002
+test "$(awk '/AD 43  *coin in 1 / && $NF == $1 - 1' out | wc -l)" -eq 9999
+
+# A loop through all of them is given in full.
+sed '$s/$/10000/' sheet | sed 's/,, \([0-9]*\) .*/,,\1/' > looped
+code=0
+"$PROGRAM" wall --contexts looped > out 2> err || code=$?
+test "$code" -eq 1
+test ! -s out
+test "$(tr ';' '\n' < err | grep -c 'is later than')" -eq 10000
+
+# 10,000 pits, of which the sheet joins each pair as one cut.
+awk 'BEGIN { for (pit = 10001; pit <= 20000; pit++) print "B[FFFFF]B\nB[" pit "]B\n" }' > wall
+awk 'BEGIN {
+  print "context,type,drawn,after"
+  for (cut = 1; cut <= 5000; cut++) print cut ",cut," cut + 10000 " " cut + 15000 ","
+}' > sheet
+
+"$PROGRAM" wall --contexts sheet > out
+test "$(wc -l < out)" -eq 5003
+test "$(grep -c '^cut [0-9]*   *B$' out)" -eq 5000

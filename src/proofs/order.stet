@@ -12,15 +12,25 @@ pub proof fn after_is_transitive(order: Order, top: Int, middle: Int, bottom: In
   }
 }
 
-// If any unit comes between two others, then so does one that has a link to the older.
-proof fn between_by_last_link(order: Order, later: Int, older: Int) {
-  require 0 <= older < later < order.below.size
+// If any unit comes between two others, then so does one that has kept a link to the older.
+proof fn between_by_last_link(order: Order, kept: [List<Size>], later: Int, older: Int) {
+  require 0 <= older < later < order.below.size, later <= kept.size
+  require every done in 0..kept.size { keeps_needed_links(order, done, kept[done]) }
   claim order.has_between(later, older)
-    == any last in 0..later { order.is_after(later, last) and order.below[last].has(older) }
+    == any last in 0..later { order.is_after(later, last) and kept[last].has(older) }
 
-  prove every middle in older + 1..later, last in older + 1..middle {
-    if order.is_after(later, middle) and order.is_after(middle, last) {
-      order.is_after(later, last)
+  decreases later - older
+
+  prove every middle in older + 1..later {
+    if order.is_after(later, middle) and order.is_after(middle, older) {
+      any last in 0..later { order.is_after(later, last) and kept[last].has(older) }
+    }
+  } by {
+    between_by_last_link(order, kept, middle, older)
+    prove every last in 0..middle {
+      if order.is_after(middle, last) { order.is_after(later, last) }
+    } by {
+      after_is_transitive(order, later, middle, last)
     }
   }
 }
