@@ -517,8 +517,10 @@ fn contacts_in(wall: Drawing, edges: Map<Spot, Edge>) -> Contacts {
   var contacts = Contacts {}
   var features = features_in_row(wall, edges, 0)
   for y, row in wall.rows {
+    // Each row's features are carried over from the turn before, where it was the row below.
     invariant features == row_at(wall, edges, y)
 
+    // A later row only adds links, so those of the rows that are done stay.
     invariant every done in 0..y {
       contacts.has_touching(row_at(wall, edges, done), row_at(wall, edges, done + 1))
     }

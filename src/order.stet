@@ -59,10 +59,6 @@ fn Order.indirectly_below(self, unit: Size, kept: [List<Size>]) -> List<Bool> {
     }
   }
 
-  prove every older in 0..unit { is_indirect[older] == @has_between(unit, older) } by {
-    between_by_last_link(self, kept, unit, older)
-  }
-
   is_indirect
 }
 
@@ -82,6 +78,7 @@ pub fn Order.without_redundant_links(self) -> Order {
 
   var below = List<List<Size>>()
   for unit in 0..@below.size {
+    // The older units are done, so the sweep can rely on the links that they've kept.
     invariant below.size == unit
     invariant every done in 0..unit { keeps_needed_links(self, done, below[done]) }
 

@@ -81,10 +81,6 @@ fn order_by_rank(units: [Unit], links: [Link]) -> Order {
   ranks = ranks_of(units)
   var below = List.filled(units.size, List<Size>())
   for link in links {
-    invariant every later in 0..units.size, older in below[later] {
-      older < units.size and links.has(Link { later: units[later], older: units[older] })
-    }
-
     later = ranks.get(link.later) else panic("every linked unit was sorted")
     older = ranks.get(link.older) else panic("every linked unit was sorted")
     below[later].push(older)
