@@ -2,6 +2,7 @@
 
 `trench` reads a character drawing of an excavation wall, and prints the order of its layers and
 pits without redundant links. Given a list of finds, it also prints the earliest date of each.
+Given the site's sheet of contexts, it uses the dig's own numbers and the order that was seen in plan.
 
     stet build
     tmp/main examples/north-wall.txt examples/finds.csv
@@ -48,7 +49,7 @@ Each unit is listed above all that are older, but only the last column says what
 sit side by side, so they have no order, and C's buckle doesn't date B. The flint in J is older than
 the coin below it, so the coin dates J.
 
-It exits with 1 for a mistake in either file, with 2 for a wrong command line or a file that can't be
+It exits with 1 for a mistake in any file, with 2 for a wrong command line or a file that can't be
 read, and with 3 if output was lost.
 
 ## Drawing a wall
@@ -125,9 +126,74 @@ ordered only by what it touches, so it may get no date from the ground that the 
 The list is CSV, with the columns `deposit`, `object` and `earliest`. Others are ignored. A year is
 written as `1250`, `AD 43`, `43 CE`, `300 BC` or `300 BCE`. A find from a pit goes under its fill's letter.
 
+## Listing contexts
+`--contexts SHEET` reads the site's sheet, with or without a list of finds. It's CSV too, with a row for
+each context. Columns other than these four are ignored.
+
+| Column | Holds |
+|-|-|
+| `context` | 1 to 9 digits. `007` and `7` are one context, which is printed as its own row writes it. |
+| `type` | `cut`, or else `deposit`, `layer` or `fill`, which all mean a deposit. Case is ignored. |
+| `drawn` | A deposit's letters or a cut's pit numbers, parted by spaces, or nothing. They become one unit. |
+| `after` | The contexts that this one is later than, parted by spaces, or nothing. They may be on any row. |
+
+A find's `deposit` may then be a letter or a context's number. A bare number never means a pit in the
+drawing, and a find in a cut or in an unlisted context is refused. With the wall above,
+
+    tmp/main examples/north-wall.txt examples/context-finds.csv --contexts examples/contexts.csv
+
+reads
+
+```
+context,type,drawn,after,description
+101,layer,A,,topsoil
+102,layer,B C,,plough soil
+103,cut,1,,ditch
+104,fill,F,,upper fill of the ditch
+105,cut,2,106,rubbish pit
+106,layer,,104,hearth seen only in plan
+```
+```
+deposit,object,earliest
+D,bronze pin,300 BC
+C,belt buckle,600
+104,coin of Claudius,AD 41
+106,silver penny,1180
+H,glazed jug,1250
+```
+
+and prints
+
+```
+Unit     Not before  Because of           Directly after
+101      AD 1250     glazed jug in H      H
+H        AD 1250     glazed jug in H      J
+J        AD 1180     silver penny in 106  cut 105
+cut 105  AD 1180     silver penny in 106  106
+106      AD 1180     silver penny in 106  104
+104      AD 600      belt buckle in 102   G
+G        AD 600      belt buckle in 102   cut 103
+cut 103  AD 600      belt buckle in 102   102
+102      AD 600      belt buckle in 102   D
+D        300 BC      bronze pin in D      E
+E        -           -                    -
+```
+
+B and C are now one layer, so C's buckle dates the ditch that cuts B. The hearth isn't in the wall, but
+its penny dates the pit that was dug through it. Letters and pits that aren't listed keep their names.
+
+The drawing is read first, and the sheet never overrules it. If together they make a unit later than
+itself, the run is refused with each step of the loop. Had 102 listed `B D`, it would say
+
+    trench: examples/contexts.csv: these steps contradict each other: B is later than D at line 3, column 1 of the drawing; D and B are joined as 102 at line 3 of the sheet
+
+A sheet is also refused, with the line, for a context, letter or pit that's listed twice, a letter or pit
+that isn't drawn or is under the wrong type, and an `after` that names a context with no row.
+
 ## What's proved, and what's tested
 Apart from the first below, the proofs begin once the drawing is a grid of cells and each mark has its
-pit. They end at the sequence and its dates, before those are printed. They don't rule out a crash.
+pit, and once any sheet has been read. They end at the sequence and its dates, before those are printed.
+They don't rule out a crash.
 
 Proved, for every input:
 - Two rows that touch, and aren't blank, have consecutive line numbers, so no contact passes through a
@@ -144,19 +210,27 @@ Proved, for every input:
 - The sequence has just the order that follows from the contacts. One unit is directly after another
   just when the contacts order them and put nothing between them.
 - A wall is refused as a contradiction just when its contacts make some unit later than itself.
-- No unit's date precedes that of a find in it or in an older unit, or the date of an older unit.
-  Every date is that of such a find.
+- With a sheet, the units are its contexts and the letters and pits that it doesn't list. The links are
+  just its `after`s and the drawing's contacts, moved to those units. The two rules above then hold
+  of those links.
+- Every order that the drawing shows still holds with a sheet, or the run is refused. It's always
+  refused if the sheet joins two letters or pits of which one is the later.
+- No unit's date precedes that of a find in it or in an older unit, drawn or not, or the date of an older
+  unit. Every date is that of such a find. Which unit a find's letter or number stands for is only tested.
 
 Checked on every run, since the sorting isn't proved: each unit that's drawn is listed once, above
 those that it has a link to, and a contradiction that's reported is a real loop of contacts. The proofs
 about the sequence and contradictions rest on those checks, which stop the program if they fail.
 
-Only tested: reading both files, tracing which pit a mark belongs to, the order of two edges that touch
-each other, which find is named in a tie, the wording of refusals, and printing the table.
+Only tested: reading the three files, looking up which context lists a letter or pit, tracing which pit a
+mark belongs to, the order of two edges that touch each other, which find is named in a tie, the wording
+of refusals, with the places and joins that they give, and printing the table.
 - Thousands of made-up sites, whose true history is known, are checked for every mark's pit and for
   any link that's missed or made up. Their pits end in a floor, in a point or at the bottom of the dig,
   their layers and fills lie side by side, and their numbers run on under other pits' sides.
 - The whole table, with its dates, is compared with a slow model, on walls of layers and on such sites.
+- So it is with hundreds of made-up sheets, with finds under letters and numbers. Where one is refused,
+  each step has to be true and lead on to the next. A sheet with only a header has to change no table.
 - Cuts of each ending are tried in every position beside a few others.
 
 A piece of edge that's left without its number isn't always refused. If it touches another pit's edge

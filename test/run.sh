@@ -1,12 +1,13 @@
 #!/bin/sh
-# Runs the built program, $PROGRAM, on the README's example. It starts in an empty folder.
+# Runs the built program, $PROGRAM, on the README's examples. It starts in an empty folder.
 set -eu
 
 project=$(dirname "$0")/..
-cp "$project/examples/north-wall.txt" "$project/examples/finds.csv" .
+cp "$project"/examples/* .
 
 "$PROGRAM" north-wall.txt finds.csv > out
-sed -n '/^Unit  /,/^```/p' "$project/README.md" | sed '$d' | diff - out
+"$PROGRAM" north-wall.txt context-finds.csv --contexts contexts.csv >> out
+sed -n '/^Unit  /,/^```/p' "$project/README.md" | sed '/^```/d' | diff - out
 
 printf 'AA\nBB\n' | "$PROGRAM" - > out
 printf 'Unit  Directly after\nA     B\nB     -\n' | diff - out
