@@ -22,6 +22,8 @@ None.
 11. Every order that the drawing shows still holds with a sheet, or the run is refused. So two letters or
     pits can't be one context if one is later than the other.
 12. With a sheet, a bare number in the list of finds means a context, and never a pit in the drawing.
+13. With `--no-cuts`, no pit or cut has a row or is named under `Directly after`.
+14. Every deposit has the same date, for the same reason, with `--no-cuts` and without it.
 
 ## Other rules
 - Each mark says which of its sides is inside the pit, and each edge carries its pit's number, so that
@@ -38,7 +40,9 @@ None.
   takes a neighbor's long one, unless its row shows that it's another pit's.
 - A piece of edge with no number joins the edge that it touches, wherever the two look like one line, as
   with `\` directly over `[`, or a side just below the end of a floor.
-- A pit or a cut has its own row and date in the sequence, but holds no finds, under any of its names.
+- A pit or a cut has its own row and date, except with `--no-cuts`. It holds no finds, under any of its names.
+- Rule 4 holds with `--no-cuts` too. A deposit that's reached through several cuts is named once, and one
+  that's older than another deposit in the same cell isn't named.
 - Two pits whose edges touch are ordered by that only if both edges agree that one is inside the other.
 - A number that stands under a side or a point, and not in a floor, shows no contact.
 - A number is refused if several sides stand over it and they all go on down.
