@@ -90,3 +90,39 @@ pub fn Order.without_redundant_links(self) -> Order {
   proof reduction_is_right(self, reduced)
   reduced
 }
+
+// The kept units that are older than `unit`, with no other kept unit between.
+fn Order.nearest_kept(self, unit: Size, is_kept: [Bool]) -> List<Size> {
+  require unit < @below.size, is_kept.size == @below.size
+
+  var is_older = List.filled(unit, false), is_implied = List.filled(unit, false)
+  flag_all(edit is_older, @below[unit])
+
+  var nearest = List<Size>()
+  for middle in reverse 0..unit {
+    if is_older[middle] {
+      if is_kept[middle] and not is_implied[middle] { nearest.push(middle) }
+      flag_all(edit is_older, @below[middle])
+      if is_kept[middle] or is_implied[middle] { flag_all(edit is_implied, @below[middle]) }
+    }
+  }
+
+  nearest
+}
+
+fn flag_all(edit flags: [Bool], units: [Size]) {
+  for unit in units { flags[unit] = true }
+}
+
+// The order of just the kept units, without redundant links. Ranks don't change, so the other units
+// are still there, with no link to or from them.
+pub fn Order.among(self, is_kept: [Bool]) -> Order {
+  require is_kept.size == @below.size
+
+  var below = List<List<Size>>()
+  for unit in 0..@below.size {
+    below.push(if is_kept[unit] { @nearest_kept(unit, is_kept) } else { [] })
+  }
+
+  Order { below }
+}
