@@ -21,6 +21,14 @@ pub fn Unit.label(self) -> Text {
   }
 }
 
+pub fn Unit.is_cut(self) -> Bool {
+  match self {
+    :deposit(_) => false
+    :pit(_) => true
+    :context(context) => context.is_cut
+  }
+}
+
 pub data Link { later: Unit, older: Unit }
 
 pub type Source = drawing(Place) | sheet(line: Int)

@@ -16,6 +16,7 @@ data Options {
   wall: cli.FileOrDash,  // the drawing, or - for standard input
   finds: cli.File?,      // a CSV file with the columns deposit, object and earliest
   contexts: cli.File?,   // a CSV file with the columns context, type, drawn and after
+  no_cuts: Bool,         // leave the pits and cuts out of the table
 }
 
 Options is cli.Cli {
@@ -81,7 +82,7 @@ fn run(options: Options) {
     List<Find>()
   }
 
-  output = report.sequence_table(sequence, register)
+  output = report.sequence_table(sequence, register, options.no_cuts)
   io.with_stdout(print => print(output)) catch e {
     fail Failure { exit_code: write_failed_code, message: "the output is incomplete: {e.text()}" }
   }

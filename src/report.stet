@@ -7,8 +7,27 @@ import ./years { year_text }
 
 const nothing = "-"
 
-fn links_cell(sequence: Sequence, rank: Size) -> Text {
-  latest_first = sequence.order.below[rank].sorted().reversed()
+// `limit` is the position of the find that dates the unit, and `links` are the ranks of the units
+// that it's directly after.
+data Row { rank: Size, limit: Size?, links: List<Size> }
+
+fn rows_of(sequence: Sequence, finds: [Find], no_cuts: Bool) -> List<Row> {
+  limits = limiting_finds(sequence.order, finds)
+  is_shown = sequence.units.map(unit => not (no_cuts and unit.is_cut()))
+  shown = if no_cuts { sequence.order.among(is_shown) } else { sequence.order }
+
+  var rows = List<Row>()
+  for rank in reverse 0..sequence.units.size {
+    if is_shown[rank] {
+      rows.push(Row { rank, limit: limits[rank], links: shown.below[rank] })
+    }
+  }
+
+  rows
+}
+
+fn links_cell(sequence: Sequence, links: [Size]) -> Text {
+  latest_first = links.sorted().reversed()
   if latest_first.is_empty() { return nothing }
   latest_first.map(older => sequence.units[older].label()).join(", ")
 }
@@ -20,23 +39,23 @@ fn date_cells(sequence: Sequence, finds: [Find], limit: Size?) -> List<Text> {
   [year_text(find.earliest), "{find.object} in {sequence.units[find.unit].label()}"]
 }
 
-// Has a row for each unit, above the rows of all that are older. With no finds, it has no dates.
+// Has a row for each unit, or with `no_cuts` for each deposit, above the rows of all that are
+// older. With no finds, it has no dates.
 // The links come last, where one long list doesn't pad every other row.
-pub fn sequence_table(sequence: Sequence, finds: [Find]) -> Text {
+pub fn sequence_table(sequence: Sequence, finds: [Find], no_cuts: Bool = false) -> Text {
   header: List<Text> = if finds.is_empty() {
     ["Unit", "Directly after"]
   } else {
     ["Unit", "Not before", "Because of", "Directly after"]
   }
 
-  limits = limiting_finds(sequence.order, finds)
-  var rows: List<List<Text>> = [header]
-  for rank, unit in reverse sequence.units {
-    var row: List<Text> = [unit.label()]
-    row.append(date_cells(sequence, finds, limits[rank]))
-    row.push(links_cell(sequence, rank))
-    rows.push(row)
+  var lines: List<List<Text>> = [header]
+  for row in rows_of(sequence, finds, no_cuts) {
+    var cells: List<Text> = [sequence.units[row.rank].label()]
+    cells.append(date_cells(sequence, finds, row.limit))
+    cells.push(links_cell(sequence, row.links))
+    lines.push(cells)
   }
 
-  unicode.format_table(rows, [])
+  unicode.format_table(lines, [])
 }
