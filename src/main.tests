@@ -343,6 +343,8 @@ fn expect_site_as_modeled(seed: u64, style: Style, finds: [(u8, Century)]) {
     if is_read_truly(seed, style) {
       expect outcome.exit_code == 0 and outcome.stderr == ""
       expected.expect_table(outcome.stdout)
+      without_cuts = run_command("wall finds --no-cuts")
+      expected.expect_table_without_cuts(outcome.stdout, without_cuts.stdout)
     } else {
       expect outcome.exit_code == 1 and outcome.stdout == ""
     }
@@ -624,14 +626,17 @@ fn is_sheet_accepted_as_modeled(seed: u64) -> Bool {
   write_file("finds", expected.register())
 
   outcome = run_command("wall finds --contexts sheet")
+  without_cuts = run_command("wall finds --contexts sheet --no-cuts")
   if expected.units.any(unit => expected.is_later(unit, unit)) {
     expect outcome.exit_code == 1 and outcome.stdout == ""
     paperwork.expect_real_loop(outcome.stderr)
+    expect without_cuts == outcome
     return false
   }
 
   expect outcome.exit_code == 0 and outcome.stderr == ""
   expected.expect_table(outcome.stdout)
+  expected.expect_table_without_cuts(outcome.stdout, without_cuts.stdout)
   true
 }
 

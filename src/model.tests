@@ -111,6 +111,33 @@ pub fn Model.expect_table(self, printed: Str) {
   }
 }
 
+fn names_a_cut(name: Str) -> Bool { name.starts_with("pit ") or name.starts_with("cut ") }
+
+// The deposits that a unit is directly after, looking through any cuts.
+fn Model.looked_through(self, unit: Size) -> List<Size> {
+  @every_unit()
+    .filter(older => @is_directly_after(unit, older))
+    .flat_map(older => if names_a_cut(@name(older)) { @looked_through(older) } else { [older] })
+}
+
+// `whole` is the table that's printed without --no-cuts.
+pub fn Model.expect_table_without_cuts(self, whole: Str, printed: Str) {
+  var rows = whole.lines().map(line => cells_of(line)).filter(row => not names_a_cut(row[0]))
+  names = @every_unit().map(unit => @name(unit))
+  listed = rows[1..].filter_map(row => names.find(row[0]))
+  for position, unit in listed {
+    reached = @looked_through(unit)
+    direct = listed
+      .filter(older => reached.has(older) and not reached.any(other => @is_after[other][older]))
+      .map(older => @name(older))
+
+    edit row = rows[position + 1]
+    row[row.size - 1] = if direct.is_empty() { "-" } else { direct.join(", ") }
+  }
+
+  expect printed.lines().map(line => cells_of(line)) == rows
+}
+
 const letters = "ABCDEF."
 const gap = 6
 

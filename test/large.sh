@@ -23,6 +23,11 @@ test "$(grep -c '^pit [0-9]*  1 BC  *flint in C  B$' out)" -eq 10000
 # The fill's long list of pits mustn't pad every other row.
 test "$(wc -c < out)" -lt 1000000
 
+# Without the pits, the ground that they all cut is named once.
+"$PROGRAM" wall finds --no-cuts > out
+test "$(wc -l < out)" -eq 5
+grep -q '^F     1 BC  *flint in C  B$' out
+
 # 10,000 pointed ditches side by side, each with its own number.
 awk 'function row(pattern,   pit, text) {
   for (pit = 10001; pit <= 20000; pit++) {
@@ -97,3 +102,18 @@ awk 'BEGIN {
 "$PROGRAM" wall --contexts sheet > out
 test "$(wc -l < out)" -eq 5003
 test "$(grep -c '^cut [0-9]*   *B$' out)" -eq 5000
+
+# 5,000 cuts, each after the last cut and a layer of its own, and one fill that's after them all.
+printf 'A\n' > wall
+awk 'BEGIN {
+  print "context,type,drawn,after"
+  for (cut = 1; cut <= 5000; cut++) {
+    print cut + 5000 ",layer,,"
+    print cut ",cut,," cut + 5000 (cut > 1 ? " " (cut - 1) : "")
+  }
+  print "0,fill,A,5000"
+}' > sheet
+
+"$PROGRAM" wall --contexts sheet --no-cuts > out
+test "$(wc -l < out)" -eq 5002
+test "$(grep '^0 ' out | tr ',' '\n' | wc -l)" -eq 5000
