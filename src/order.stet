@@ -91,15 +91,42 @@ pub fn Order.without_redundant_links(self) -> Order {
   reduced
 }
 
+pub spec fn Order.has_kept_between(self, is_kept: [Bool], later: Int, older: Int) -> Bool {
+  any middle in 0..is_kept.size {
+    is_kept[middle] and @is_after(later, middle) and @is_after(middle, older)
+  }
+}
+
 // The kept units that are older than `unit`, with no other kept unit between.
 fn Order.nearest_kept(self, unit: Size, is_kept: [Bool]) -> List<Size> {
   require unit < @below.size, is_kept.size == @below.size
+  claim lists_nearest(self, is_kept, unit, 0, result)
 
   var is_older = List.filled(unit, false), is_implied = List.filled(unit, false)
   flag_all(edit is_older, @below[unit])
 
+  // As above, a unit's flags are final by the time that the sweep gets to it.
   var nearest = List<Size>()
   for middle in reverse 0..unit {
+    invariant lists_nearest(self, is_kept, unit, middle, nearest)
+    invariant is_older.size == unit and is_implied.size == unit
+    invariant every older in 0..unit {
+      is_older[older]
+        == (@below[unit].has(older)
+          or any done in middle..unit { @is_after(unit, done) and @below[done].has(older) })
+    }
+
+    invariant every older in 0..unit {
+      is_implied[older] == any done in middle..unit {
+        meets_kept(self, is_kept, unit, done) and @below[done].has(older)
+      }
+    }
+
+    prove is_older[middle] == @is_after(unit, middle)
+    prove is_implied[middle] == @has_kept_between(is_kept, unit, middle) by {
+      kept_between_by_last_link(self, is_kept, unit, middle)
+    }
+
     if is_older[middle] {
       if is_kept[middle] and not is_implied[middle] { nearest.push(middle) }
       flag_all(edit is_older, @below[middle])
@@ -111,6 +138,9 @@ fn Order.nearest_kept(self, unit: Size, is_kept: [Bool]) -> List<Size> {
 }
 
 fn flag_all(edit flags: [Bool], units: [Size]) {
+  claim flags.size == (old flags).size
+  claim every other in 0..flags.size { flags[other] == ((old flags)[other] or units.has(other)) }
+
   for unit in units { flags[unit] = true }
 }
 
@@ -118,11 +148,44 @@ fn flag_all(edit flags: [Bool], units: [Size]) {
 // are still there, with no link to or from them.
 pub fn Order.among(self, is_kept: [Bool]) -> Order {
   require is_kept.size == @below.size
+  claim result.below.size == @below.size
+
+  // Two units are linked just when both are kept, and they're in order with no kept unit between.
+  claim every later in 0..@below.size, older in 0..@below.size {
+    result.below[later].has(older)
+      == (is_kept[later]
+        and is_kept[older]
+        and @is_after(later, older)
+        and not @has_kept_between(is_kept, later, older))
+  }
+
+  // No order between kept units is lost, and none is made up.
+  claim every later in 0..@below.size, older in 0..@below.size {
+    result.is_after(later, older) == (is_kept[later] and is_kept[older] and @is_after(later, older))
+  }
 
   var below = List<List<Size>>()
   for unit in 0..@below.size {
+    invariant below.size == unit
+    invariant every done in 0..unit {
+      if is_kept[done] {
+        lists_nearest(self, is_kept, done, 0, below[done])
+      } else {
+        below[done].is_empty()
+      }
+    }
+
     below.push(if is_kept[unit] { @nearest_kept(unit, is_kept) } else { [] })
   }
 
-  Order { below }
+  narrowed = Order { below }
+  prove is_narrowing(self, is_kept, narrowed)
+  prove every later in 0..@below.size, older in 0..@below.size {
+    narrowed.is_after(later, older)
+      == (is_kept[later] and is_kept[older] and @is_after(later, older))
+  } by {
+    narrowing_keeps_order(self, is_kept, narrowed, later, older)
+  }
+
+  narrowed
 }

@@ -4,6 +4,7 @@ import ./dating { limiting_finds }
 import ./finds { Find }
 import ./sequence { Sequence }
 import ./years { year_text }
+import ./contacts { Unit }
 
 const nothing = "-"
 
@@ -11,7 +12,46 @@ const nothing = "-"
 // that it's directly after.
 data Row { rank: Size, limit: Size?, links: List<Size> }
 
+spec fn is_deposit(unit: Unit) -> Bool {
+  unit is :deposit(_) or (unit is :context(context) and not context.is_cut)
+}
+
+// Whether `older` is a deposit that came before `later`, with no other deposit between them.
+spec fn is_previous_deposit(sequence: Sequence, later: Int, older: Int) -> Bool {
+  sequence.order.is_after(later, older)
+    and is_deposit(sequence.units[older])
+    and not any middle in 0..sequence.units.size {
+      is_deposit(sequence.units[middle])
+        and sequence.order.is_after(later, middle)
+        and sequence.order.is_after(middle, older)
+    }
+}
+
 fn rows_of(sequence: Sequence, finds: [Find], no_cuts: Bool) -> List<Row> {
+  // Every deposit has a row, and so does every cut unless they're left out. The order is the same.
+  claim every row in result { row.rank < sequence.units.size }
+  claim every rank, unit in sequence.units {
+    result.any(row => row.rank == rank) == (is_deposit(unit) or not no_cuts)
+  }
+
+  claim every second in 0..result.size, first in 0..second {
+    result[first].rank > result[second].rank
+  }
+
+  // Leaving the cuts out doesn't change which find dates a unit.
+  claim every row in result { row.limit == limiting_finds(sequence.order, finds)[row.rank] }
+
+  claim if not no_cuts {
+    every row in result { row.links == sequence.order.below[row.rank] }
+  }
+
+  // So no cut is named, and no link is redundant.
+  claim if no_cuts {
+    every row in result, older: Size {
+      row.links.has(older) == is_previous_deposit(sequence, row.rank, older)
+    }
+  }
+
   limits = limiting_finds(sequence.order, finds)
   is_shown = sequence.units.map(unit => not (no_cuts and unit.is_cut()))
   shown = if no_cuts { sequence.order.among(is_shown) } else { sequence.order }
