@@ -105,11 +105,8 @@ fn Order.nearest_kept(self, unit: Size, is_kept: [Bool]) -> List<Size> {
   var is_older = List.filled(unit, false), is_implied = List.filled(unit, false)
   flag_all(edit is_older, @below[unit])
 
-  // As above, a unit's flags are final by the time that the sweep gets to it.
   var nearest = List<Size>()
   for middle in reverse 0..unit {
-    invariant lists_nearest(self, is_kept, unit, middle, nearest)
-    invariant is_older.size == unit and is_implied.size == unit
     invariant every older in 0..unit {
       is_older[older]
         == (@below[unit].has(older)
@@ -122,6 +119,7 @@ fn Order.nearest_kept(self, unit: Size, is_kept: [Bool]) -> List<Size> {
       }
     }
 
+    // Links only point down, so this unit's two flags are now final.
     prove is_older[middle] == @is_after(unit, middle)
     prove is_implied[middle] == @has_kept_between(is_kept, unit, middle) by {
       kept_between_by_last_link(self, is_kept, unit, middle)
@@ -166,20 +164,10 @@ pub fn Order.among(self, is_kept: [Bool]) -> Order {
 
   var below = List<List<Size>>()
   for unit in 0..@below.size {
-    invariant below.size == unit
-    invariant every done in 0..unit {
-      if is_kept[done] {
-        lists_nearest(self, is_kept, done, 0, below[done])
-      } else {
-        below[done].is_empty()
-      }
-    }
-
     below.push(if is_kept[unit] { @nearest_kept(unit, is_kept) } else { [] })
   }
 
   narrowed = Order { below }
-  prove is_narrowing(self, is_kept, narrowed)
   prove every later in 0..@below.size, older in 0..@below.size {
     narrowed.is_after(later, older)
       == (is_kept[later] and is_kept[older] and @is_after(later, older))

@@ -1,10 +1,10 @@
 // Lays out the sequence and its dates as a table.
 import unicode
+import ./contacts { Unit }
 import ./dating { limiting_finds }
 import ./finds { Find }
 import ./sequence { Sequence }
 import ./years { year_text }
-import ./contacts { Unit }
 
 const nothing = "-"
 
@@ -45,7 +45,7 @@ fn rows_of(sequence: Sequence, finds: [Find], no_cuts: Bool) -> List<Row> {
     every row in result { row.links == sequence.order.below[row.rank] }
   }
 
-  // So no cut is named, and no link is redundant.
+  // Without the cuts, no link leads to one, and none is redundant or missing.
   claim if no_cuts {
     every row in result, older: Size {
       row.links.has(older) == is_previous_deposit(sequence, row.rank, older)

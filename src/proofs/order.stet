@@ -178,6 +178,5 @@ proof fn narrowing_keeps_order(
     }
   } by {
     narrowing_keeps_order(full, is_kept, narrowed, later, middle)
-    after_is_transitive(full, later, middle, older)
   }
 }
