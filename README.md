@@ -190,6 +190,32 @@ itself, the run is refused with each step of the loop. Had 102 listed `B D`, it 
 A sheet is also refused, with the line, for a context, letter or pit that's listed twice, a letter or pit
 that isn't drawn or is under the wrong type, and an `after` that names a context with no row.
 
+## Leaving out the cuts
+A cut never holds a find, so `--no-cuts` leaves every pit and cut out of the table. It works with or
+without a list of finds or a sheet. With the first example's files,
+
+    tmp/main examples/north-wall.txt examples/finds.csv --no-cuts
+
+prints
+
+```
+Unit  Not before  Because of             Directly after
+A     AD 1610     clay pipe in A         H, C
+H     AD 1250     glazed jug in H        J
+C     AD 600      belt buckle in C       D
+J     AD 41       coin of Claudius in G  F
+F     AD 41       coin of Claudius in G  G
+G     AD 41       coin of Claudius in G  B
+B     300 BC      bronze pin in D        D
+D     300 BC      bronze pin in D        E
+E     -           -                      -
+```
+
+The deposits keep their order, dates and reasons. The last column looks through a cut, and any cuts
+beneath it, to the deposits that came before, so J is now directly after F. There's still no redundant
+link: a deposit isn't named twice in a cell, or beside one that's later than it. Whatever is refused
+without the option is refused with it, in the same words.
+
 ## What's proved, and what's tested
 Apart from the first below, the proofs begin once the drawing is a grid of cells and each mark has its
 pit, and once any sheet has been read. They end at the sequence and its dates, before those are printed.
@@ -217,20 +243,24 @@ Proved, for every input:
   refused if the sheet joins two letters or pits of which one is the later.
 - No unit's date precedes that of a find in it or in an older unit, drawn or not, or the date of an older
   unit. Every date is that of such a find. Which unit a find's letter or number stands for is only tested.
+- With `--no-cuts`, the rows are just those of the deposits, in the same order, and each is dated by the
+  same find as without it. A row is directly after just the older deposits that have no other deposit
+  between, so never after a pit or a cut. That none is named twice in a cell is only tested.
 
 Checked on every run, since the sorting isn't proved: each unit that's drawn is listed once, above
 those that it has a link to, and a contradiction that's reported is a real loop of contacts. The proofs
 about the sequence and contradictions rest on those checks, which stop the program if they fail.
 
-Only tested: reading the three files, looking up which context lists a letter or pit, tracing which pit a
-mark belongs to, the order of two edges that touch each other, which find is named in a tie, the wording
-of refusals, with the places and joins that they give, and printing the table.
+Only tested: reading the options and the three files, looking up which context lists a letter or pit, tracing
+which pit a mark belongs to, the order of two edges that touch each other, which find is named in a tie, the
+wording of refusals, with the places and joins that they give, and printing the table.
 - Thousands of made-up sites, whose true history is known, are checked for every mark's pit and for
   any link that's missed or made up. Their pits end in a floor, in a point or at the bottom of the dig,
   their layers and fills lie side by side, and their numbers run on under other pits' sides.
 - The whole table, with its dates, is compared with a slow model, on walls of layers and on such sites.
 - So it is with hundreds of made-up sheets, with finds under letters and numbers. Where one is refused,
   each step has to be true and lead on to the next. A sheet with only a header has to change no table.
+- Those sites and sheets are run with `--no-cuts` too, and compared with the whole table or the refusal.
 - Cuts of each ending are tried in every position beside a few others.
 
 A piece of edge that's left without its number isn't always refused. If it touches another pit's edge

@@ -7,6 +7,7 @@ cp "$project"/examples/* .
 
 "$PROGRAM" north-wall.txt finds.csv > out
 "$PROGRAM" north-wall.txt context-finds.csv --contexts contexts.csv >> out
+"$PROGRAM" north-wall.txt finds.csv --no-cuts >> out
 sed -n '/^Unit  /,/^```/p' "$project/README.md" | sed '/^```/d' | diff - out
 
 printf 'AA\nBB\n' | "$PROGRAM" - > out
