@@ -120,7 +120,7 @@ ordered only by what it touches, so it may get no date from the ground that the 
 - Soil in a row that shows one side, if the pit shows both hands anywhere in that wall, as it does
   where one rim is lower than the other.
 - Soil in the row of numbers, as J is in `3JJJ3`.
-- Soil beyond a stone or a ledge, as H is in `[FF.HH` and in `\_FFHH`.
+- Soil beyond a stone, a ledge or a later pit, as H is in `[FF.HH`, `\_FFHH` and `[FF[G]HH`.
 
 ## Listing finds
 The list is CSV, with the columns `deposit`, `object` and `earliest`. Others are ignored. A year is
@@ -217,49 +217,60 @@ link: a deposit isn't named twice in a cell, or beside one that's later than it.
 without the option is refused with it, in the same words.
 
 ## What's proved, and what's tested
-Apart from the first below, the proofs begin once the drawing is a grid of cells and each mark has its
-pit, and once any sheet has been read. They end at the sequence and its dates, before those are printed.
-They don't rule out a crash.
+The proofs take it as given that the files were read rightly, and that each edge mark was traced to the
+right pit. They stop before the table is printed, and they don't rule out a crash. A *contact* below is
+one piece of evidence in the drawing that one unit is later than another.
 
-Proved, for every input:
-- Two rows that touch, and aren't blank, have consecutive line numbers, so no contact passes through a
-  comment. Counting the lines, and accepting other comments, are only tested.
+Proved of the drawing:
+- No contact passes through a comment.
 - Two deposits have a contact just when one lies on the other, and the upper is the later. Sitting
   side by side gives no order.
-- Soil on the fill's side of an edge mark is later than its pit, and soil on the other side is older.
-- All that's in a row between two facing sides of a pit is later than it, even fill that touches no edge.
-- If a pit is one-sided in a wall, all the soil that runs unbroken from one of its side marks, on the
-  fill's hand, is later than it.
-- Every contact comes from two cells that touch, from a cell between two facing sides of a pit, or from
-  such a run of soil. So the ground under a hump in a floor isn't taken for fill, if its row shows a
-  side of the hump.
+- Soil that touches an edge mark is later than the pit if it's on the fill's side, and older if it's on
+  the side that was cut.
+- Where a row shows two sides of a pit that face each other, with no other side of it between, all that's
+  between them is later than the pit, even if it touches no edge.
+- If a pit is one-sided in a wall, the soil that runs unbroken into it from a side mark is later than it.
+- There are no other contacts, except between two edges that touch.
+
+That's less than "a pit is earlier than all its fill, and later than all it cuts". Some fill gets no order
+from its pit, as [A pit with one side](#a-pit-with-one-side) lists, so its date may be too early. And the old
+ground under a hump in a pit's floor is taken for fill if its row shows both of the pit's sides and neither
+of the hump's, so its date may be too late. Neither gives a warning.
+
+Proved of the sequence and its dates:
 - The sequence has just the order that follows from the contacts. One unit is directly after another
-  just when the contacts order them and put nothing between them.
+  just when it's the later and no unit comes between them.
 - A wall is refused as a contradiction just when its contacts make some unit later than itself.
-- With a sheet, the units are its contexts and the letters and pits that it doesn't list. The links are
-  just its `after`s and the drawing's contacts, moved to those units. The two rules above then hold
-  of those links.
+- With a sheet, the units are its contexts and the letters and pits that it doesn't list. The two rules
+  above then hold for the drawing's contacts and the sheet's `after`s together.
 - Every order that the drawing shows still holds with a sheet, or the run is refused. It's always
   refused if the sheet joins two letters or pits of which one is the later.
-- No unit's date precedes that of a find in it or in an older unit, drawn or not, or the date of an older
-  unit. Every date is that of such a find. Which unit a find's letter or number stands for is only tested.
+- A unit's date is that of the latest find in it or in an older unit, drawn or not. So it never precedes
+  the date of an older unit.
 - With `--no-cuts`, the rows are just those of the deposits, in the same order, and each is dated by the
   same find as without it. A row is directly after just the older deposits that have no other deposit
-  between, so never after a pit or a cut. That none is named twice in a cell is only tested.
+  between, so never after a pit or a cut.
 
-Checked on every run, since the sorting isn't proved: each unit that's drawn is listed once, above
-those that it has a link to, and a contradiction that's reported is a real loop of contacts. The proofs
-about the sequence and contradictions rest on those checks, which stop the program if they fail.
+The sorting isn't proved, so it's checked on every run: each unit is listed once, above those that it's
+directly after, and a contradiction that's reported is a real loop. The proofs about the sequence rest
+on those checks, which stop the program if they fail.
 
-Only tested: reading the options and the three files, looking up which context lists a letter or pit, tracing
-which pit a mark belongs to, the order of two edges that touch each other, which find is named in a tie, the
-wording of refusals, with the places and joins that they give, and printing the table.
-- Thousands of made-up sites, whose true history is known, are checked for every mark's pit and for
-  any link that's missed or made up. Their pits end in a floor, in a point or at the bottom of the dig,
-  their layers and fills lie side by side, and their numbers run on under other pits' sides.
+Only tested:
+- Reading the options and the three files, including years BC and AD, and which lines are comments.
+- Which pit a mark belongs to, and the order of two edges that touch each other.
+- Which context a letter or pit is part of, and which unit a find is in.
+- That the command hands each step's answer to the next, and that `--no-cuts` changes no refusal.
+- Printing the table, which find is named in a tie, and that no name is repeated under `Directly after`.
+- The wording of refusals, with the places and joins that they give.
+
+How it's tested:
+- Thousands of made-up sites, whose true history is known, are checked for every mark's pit, for any
+  link that's made up, and for any that's missed although the rules above give it. Their pits end in a
+  floor, in a point or at the bottom of the dig, their layers and fills lie side by side, and their
+  numbers run on under other pits' sides. None has a hump.
 - The whole table, with its dates, is compared with a slow model, on walls of layers and on such sites.
-- So it is with hundreds of made-up sheets, with finds under letters and numbers. Where one is refused,
-  each step has to be true and lead on to the next. A sheet with only a header has to change no table.
+- Hundreds of made-up sheets are compared with it too, with finds under letters and numbers. Where one is
+  refused, each step has to be true and lead on to the next. A sheet with only a header has to change no table.
 - Those sites and sheets are run with `--no-cuts` too, and compared with the whole table or the refusal.
 - Cuts of each ending are tried in every position beside a few others.
 
