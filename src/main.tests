@@ -787,3 +787,35 @@ test "--no-cuts is in the help, and takes no value" with scenarios {
     expect run_command("wall --no-cuts={each("true", "false", "")}").exit_code == 2
   })
 }
+
+const coin_and_flint = "deposit,object,earliest\nC,coin,1200\nF,flint,3000 BC\n"
+
+test "a number that's all that's left of a floor doesn't take a later pit's side" with scenarios {
+  (rows, column) = each(
+    ([`AAAAAAAAA`, `F\GGGGG/B`, `12\GGG/BB`, `CCC\3/CCC`], 1),
+    ([`AAAAAAAAA`, `B\GGGGG/F`, `BB\GGG/12`, `CCC\3/CCC`], 8),
+  )
+
+  with_wall(rows.join("\n"), () => {
+    write_file("finds", coin_and_flint)
+    doubt = "the side over this number may be another pit's"
+    remedy = "so put a _ beside the number if it's a floor's, or else leave a gap in the older edge"
+    expect run_command("wall finds")
+      == refused(1, "wall: line 3, column {column}: {doubt}, {remedy}")
+  })
+}
+
+test "with a _ beside that number, the pit is earlier than its fill" with scenarios {
+  with_wall([`AAAAAAAAAA`, `FF\GGGGG/C`, `_12\GGG/CC`, `CCCC\3/CCC`].join("\n"), () => {
+    write_file("finds", coin_and_flint)
+    expect run_command("wall finds") == printed([
+      "Unit    Not before  Because of  Directly after",
+      "A       AD 1200     coin in C   G",
+      "G       AD 1200     coin in C   pit 3",
+      "pit 3   AD 1200     coin in C   F",
+      "F       AD 1200     coin in C   pit 12",
+      "pit 12  AD 1200     coin in C   C",
+      "C       AD 1200     coin in C   -",
+    ])
+  })
+}
