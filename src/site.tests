@@ -3,7 +3,7 @@ import graph
 import random
 import unicode
 import ./contacts { Contacts, Link, Unit }
-import ./drawing { Drawing }
+import ./drawing { Drawing, Place }
 import ./edges { EdgeError, trace_edges }
 import ./model { Century, Model }
 
@@ -30,6 +30,7 @@ pub data Style {
   has_every_ending: Bool = false,    // and not only floors
   has_split_deposits: Bool = false,  // layers and fills that lie side by side
   has_long_numbers: Bool = false,    // which may run on under another edge's side
+  has_bare_numbers: Bool = false,    // which take up all that's left of a floor
 }
 
 // Where another edge's side stands over the number of the pit that `event` dug.
@@ -44,6 +45,7 @@ pub type Site {
   lines: Map<Int, List<(Int, Int)>> = Map(),  // each pit's edge from rim to rim, by its event
   pointed_pits: Set<Int> = Set(),             // by their events
   overruns: List<Overrun> = [],
+  bare_numbers: List<Place> = [],
 }
 
 fn Site.new_deposit(edit self) -> Drawn {
@@ -188,6 +190,16 @@ fn Site.write_in_floor(edit self, piece: [(Int, Int)], digits: Str) -> Bool {
   true
 }
 
+fn Site.write_over_floor(edit self, piece: [(Int, Int)], digits: Str) -> Bool {
+  if piece.size < digits.size or not piece.all(((y, x)) => @has_one_of("_", y, x)) { return false }
+
+  (y, x) = piece[0]
+  padded = digits.pad_start(piece.size, '0')
+  for step, digit in padded.bytes { @cells[y][x + step].character = Char(digit) }
+  @bare_numbers.push(Place { line: y + 1, column: x + 1 })
+  true
+}
+
 fn Site.write_below(edit self, piece: [(Int, Int)], digits: Str) -> Bool {
   y = piece.map(spot => spot.0).max() else return false
   last_marks = piece.filter(spot => spot.0 == y).map(spot => spot.1)
@@ -247,6 +259,7 @@ fn Site.number_edges(edit self) {
     :pit(number) = @history[event] else panic("only a pit has an edge")
     pieces = line.split_where(((y, x)) => not @shows(event, y, x)).map(piece => copy piece)
     for piece in pieces {
+      if @style.has_bare_numbers and @write_over_floor(piece, "{number}") { continue }
       if @style.has_every_ending and @write_below(piece, "{number}") { continue }
       if not @is_thin(piece) and @write_in_floor(piece, "{number}") { continue }
       for (y, x) in piece { @cells[y][x] = air }
@@ -410,7 +423,7 @@ fn Site.may_be_refused(self, error: EdgeError) -> Bool {
     :fork(_) | :no_number(_) => not @style.has_gaps
     :two_numbers(_, _, _) => not @style.has_gaps or has_doubt
     :shared_number(_) | :number_of_two_pits(_) => has_doubt
-    :stray_number(_) => not @style.has_gaps and has_doubt
+    :stray_number(place) => @bare_numbers.has(place) or (not @style.has_gaps and has_doubt)
     :number_too_large(_) => false
   }
 }
@@ -462,6 +475,19 @@ test "a number that runs on under another edge's side never gives it to the wron
   }
 
   expect read_with_passing_side > 25
+}
+
+test "a number that's all that's left of a floor never gets another pit's mark" {
+  set_time_limit(120s)
+  style = Style { has_every_ending: each(true, false), has_bare_numbers: true }
+  var tried = 0
+  for seed in 0..4000 {
+    if made_up_site(u64(seed), style).bare_numbers.is_empty() { continue }
+    _ = is_read_truly(u64(seed), style)
+    tried += 1
+  }
+
+  expect tried > 100
 }
 
 test "a side that's alone in ending on its number keeps it, whatever it faces across a gap" {
