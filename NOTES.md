@@ -24,6 +24,7 @@ None.
 12. With a sheet, a bare number in the list of finds means a context, and never a pit in the drawing.
 13. With `--no-cuts`, no pit or cut has a row or is named under `Directly after`.
 14. Every deposit has the same date, for the same reason, with `--no-cuts` and without it.
+15. A side that could be either of two pits' is refused, and never given to a number that has no other edge.
 
 ## Other rules
 - Each mark says which of its sides is inside the pit, and each edge carries its pit's number, so that
@@ -36,6 +37,9 @@ None.
 - `[]` directly over a numbered point is the upper part of the same thin stake-hole.
 - Where a long number runs on under another pit's side, that side goes on down if it can. If either pit
   comes to a point, the drawing is refused.
+- A side that's alone over a number ends on it, even with another pit's side beside that number, if that
+  pit's edge comes down from a mark of its own, as with `[[G]` over `7[3]`. Otherwise rule 15 refuses it,
+  even if the same number is written on another edge too.
 - Two sides may end on one number, as in a narrow pit or a hump. So a side that was left without a number
   takes a neighbor's long one, unless its row shows that it's another pit's.
 - A piece of edge with no number joins the edge that it touches, wherever the two look like one line, as

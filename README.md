@@ -100,6 +100,17 @@ DDD\/DDDD5DDDD\/DD
 DDDD4DDDDDDDDD6DDD
 ```
 
+If a later pit has left just enough of a floor to hold its number, as on the left, the side over that
+number could end on it, or go on down as the later pit's. The wall is refused, with the number's line and
+column. Put a `_` beside the number, as on the right, to show that it's a floor.
+
+```
+AAAAAAAAA     AAAAAAAAAA
+F\GGGGG/B     FF\GGGGG/B
+12\GGG/BB     _12\GGG/BB
+CCC\3/CCC     CCCC\3/CCC
+```
+
 ### A pit with one side
 A pit may run off the end of a wall, or lose its far side to a later pit. It's one-sided in a wall if
 all its side marks there are left sides, or all are right sides. Each wall is judged alone, since a pit

@@ -17,6 +17,7 @@ pub type EdgeError =
   | two_numbers(Place, Int, Int)
   | shared_number(Place)
   | number_of_two_pits(Place)
+  | side_of_two_pits(Place)
   | stray_number(Place)
   | number_too_large(Place)
 
@@ -30,6 +31,9 @@ pub fn EdgeError.message(self) -> Text {
       "{place}: this number is under both a pointed cut and another edge, so give each its own"
     :number_of_two_pits(place) =>
       "{place}: this number is under the sides of two pits, so give each its own"
+    :side_of_two_pits(place) =>
+      "{place}: the side over this number may be another pit's, so put a _ beside the number if "
+        + "it's a floor's, or else leave a gap in the older edge"
     :stray_number(place) => "{place}: this number isn't on a pit's edge"
     :number_too_large(place) => "{place}: this number is too large"
   }
@@ -63,6 +67,7 @@ type Tracer {
   points: Set<(Int, Int)> = Set(),     // both marks of each point
   shafts: Set<(Int, Int)> = Set(),     // those of them that go on down: see `find_shafts`
   passing: Set<(Int, Int)> = Set(),    // the sides that go on past another's number
+  reached: Set<(Int, Int)> = Set(),    // the sides that go on from a mark in the row above
 }
 
 fn Tracer.id(edit self, spot: (Int, Int)) -> Size { @ids.get_or_insert(spot, @ids.size) }
@@ -161,7 +166,6 @@ fn Tracer.find_passing_sides(edit self) {
 // A fork is refused, since nothing in the drawing says for sure which branch goes on. The exception
 // is a floor that runs up against a side that passes straight down: see `check_cut_floors`.
 fn Tracer.join_to_next_row(edit self, side: Side, y: Size) {
-  var taken = Set<Int>()
   for x in 0..@wall.rows[y].cells.size {
     for branch, column in @steps_down(side, y, x) {
       if is_floor(@wall.at(y, x)) and @steps_down(side, y, column).has(column) {
@@ -169,8 +173,8 @@ fn Tracer.join_to_next_row(edit self, side: Side, y: Size) {
         continue
       }
 
-      if branch > 0 or taken.has(column) { fail EdgeError.fork(@wall.place(y, x)) }
-      taken.add(column)
+      if branch > 0 or @reached.has((y + 1, column)) { fail EdgeError.fork(@wall.place(y, x)) }
+      @reached.add((y + 1, column))
       @join((y, x), (y + 1, column))
     }
   }
@@ -260,6 +264,19 @@ fn Tracer.check_shared_sides(edit self, pits: Map<Size, Int>) {
   }
 }
 
+// A number with one side over it may be all that's left of a floor. So that side mustn't be able to
+// go on down as another pit's, which it can unless that pit's edge comes down from another mark.
+fn Tracer.check_lone_sides(edit self, pits: Map<Size, Int>) {
+  for ((y, start), number) in copy @numbers {
+    [(side, x)] = @sides_over(y, start) else continue
+    onward = x + side.inward
+    if side_of(@wall.at(y, onward)) != side or @reached.has((y, onward)) { continue }
+    if pits.get(@line_at((y, onward))) is some(pit) and pit != number {
+      fail EdgeError.side_of_two_pits(@wall.place(y, start))
+    }
+  }
+}
+
 // Returns each cell of an edge. A number in a floor counts as floor, and any other is left out.
 pub fn trace_edges(wall: Drawing) -> Map<Spot, Edge> {
   var tracer = Tracer { wall }
@@ -274,6 +291,7 @@ pub fn trace_edges(wall: Drawing) -> Map<Spot, Edge> {
   tracer.check_cut_floors()
   pits = tracer.pits_by_line()
   tracer.check_shared_sides(pits)
+  tracer.check_lone_sides(pits)
   var edges = Map<Spot, Edge>(), drawn_lines = Set<Size>()
   for y, row in wall.rows {
     for x, cell in row.cells {

@@ -52,8 +52,18 @@ test "a side goes on down past a long number that's another side's" {
     == `line 1, column 5: this edge isn't joined to a pit's number, as in \_1_/ or [_1_]`
 }
 
-test "a side ends on a number that no other side could take" {
-  expect traced([`\   `, `7\3/`]) == ["7...", ".333"]
+test "a side that could end on a number or go on as another pit's is refused at the number" {
+  doubt = "the side over this number may be another pit's"
+  expect refusal([each(`\`, `[`), each(`7\3/`, `7[3]`)]).starts_with("line 2, column 1: {doubt}")
+  expect refusal([`   /`, `\3/007`]).starts_with("line 2, column 4: {doubt}")
+  expect refusal([`\  /`, `7\/ `, ` 3  `]).starts_with("line 2, column 1: {doubt}")
+  expect refusal([`\   /   ]`, `7\3/_7__]`]).starts_with("line 2, column 1: {doubt}")
+}
+
+test "a side ends on its number if it can't be another pit's" {
+  expect traced([`\    `, `7 \3/`]) == ["7....", "..333"]
+  expect traced([`\   `, `7\7/`]) == ["7...", ".777"]
+  expect traced([`[[ ]`, `7[3]`]) == ["73.3", ".333"]
 }
 
 test "a number is refused if both the sides over it go on down" {

@@ -195,7 +195,10 @@ fn Site.write_over_floor(edit self, piece: [(Int, Int)], digits: Str) -> Bool {
 
   (y, x) = piece[0]
   padded = digits.pad_start(piece.size, '0')
-  for step, digit in padded.bytes { @cells[y][x + step].character = Char(digit) }
+  for step, digit in padded.bytes {
+    @cells[y][x + step] = Drawn { ..air, character: Char(digit) }
+  }
+
   @bare_numbers.push(Place { line: y + 1, column: x + 1 })
   true
 }
@@ -422,7 +425,8 @@ fn Site.may_be_refused(self, error: EdgeError) -> Bool {
   match error {
     :fork(_) | :no_number(_) => not @style.has_gaps
     :two_numbers(_, _, _) => not @style.has_gaps or has_doubt
-    :shared_number(_) | :number_of_two_pits(_) => has_doubt
+    :shared_number(place) | :number_of_two_pits(place) => @bare_numbers.has(place) or has_doubt
+    :side_of_two_pits(_) => not @style.has_gaps
     :stray_number(place) => @bare_numbers.has(place) or (not @style.has_gaps and has_doubt)
     :number_too_large(_) => false
   }
