@@ -819,3 +819,21 @@ test "with a _ beside that number, the pit is earlier than its fill" with scenar
     ])
   })
 }
+
+test "a second sheet is refused, and doesn't take the place of the first" with scenarios {
+  with_sheet(["AB"], ["1,layer,A,2", "2,layer,B,"], () => {
+    write_file("second", "context,type,drawn,after\n3,layer,,\n")
+    first = each("--contexts sheet", "--contexts=sheet")
+    second = "--contexts{each(" ", "=")}{each("second", "sheet")}"
+    outcome = run_command(each("wall {first} {second}", "{first} wall --no-cuts {second}"))
+    expect outcome.exit_code == 2 and outcome.stdout == ""
+    expect outcome.stderr.contains("--contexts was given twice")
+  })
+}
+
+test "--no-cuts may be repeated" with scenarios {
+  with_wall(one_pit.join("\n"), () => {
+    expect run_command("--no-cuts wall --no-cuts")
+      == printed(["Unit  Directly after", "A     F", "F     B", "B     C", "C     -"])
+  })
+}
