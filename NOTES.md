@@ -25,6 +25,7 @@ None.
 13. With `--no-cuts`, no pit or cut has a row or is named under `Directly after`.
 14. Every deposit has the same date, for the same reason, with `--no-cuts` and without it.
 15. A side that could be either of two pits' is refused, and never given to a number that has no other edge.
+16. No sheet is dropped in silence by a repeated option.
 
 ## Other rules
 - Each mark says which of its sides is inside the pit, and each edge carries its pit's number, so that

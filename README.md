@@ -139,7 +139,8 @@ written as `1250`, `AD 43`, `43 CE`, `300 BC` or `300 BCE`. A find from a pit go
 
 ## Listing contexts
 `--contexts SHEET` reads the site's sheet, with or without a list of finds. It's CSV too, with a row for
-each context. Columns other than these four are ignored.
+each context. There's only one sheet, so a second `--contexts` is a wrong command line. Columns other than
+these four are ignored.
 
 | Column | Holds |
 |-|-|

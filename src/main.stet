@@ -89,7 +89,7 @@ fn run(options: Options) {
 }
 
 fn main() -> u8 {
-  options = cli.read<Options>("trench") catch e { return cli.report(e) }
+  options = cli.read<Options>("trench", reject_repeats: true) catch e { return cli.report(e) }
   run(options) catch failure {
     return io.report(failure.exit_code, "trench: {system.unquoted_line(failure.message)}")
   }
