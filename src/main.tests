@@ -837,3 +837,43 @@ test "--no-cuts may be repeated" with scenarios {
       == printed(["Unit  Directly after", "A     F", "F     B", "B     C", "C     -"])
   })
 }
+
+const ditto_complaint =
+  "ditto marks must be written out, and a quoted cell can't begin with a comma or a line break"
+
+test "ditto marks are refused, and don't swallow a find or a context" with scenarios {
+  with_wall("A\nB\n", () => {
+    finds = ["deposit,object,earliest,note", "B,coin,43,sieved", `B,jug,50,"`, `B,penny,1200,"`]
+    write_file("finds", "{finds.join("\n")}\n")
+    expect run_command("wall finds") == refused(1, "finds: line 3: {ditto_complaint}")
+
+    sheet = [
+      "context,type,drawn,after,soil,area",
+      "1,layer,A,,clay,north",
+      `2,layer,B,," ,north`,
+      `3,layer,,1,",north`,
+    ]
+
+    write_file("sheet", "{sheet.join("\n")}\n")
+    expect run_command("wall --contexts sheet") == refused(1, "sheet: line 3: {ditto_complaint}")
+  })
+}
+
+test "other quoted cells are read, also over several lines" with scenarios {
+  finds = [
+    "deposit,object,earliest,note",
+    `B,"nail, 6"", bent",43,"marked ""x""`,
+    `then washed"`,
+    `B,jug,20,""""`,
+    `A,penny,1200,""`,
+  ]
+
+  with_wall("A\nB\n", () => {
+    write_file("finds", "{finds.join("\n")}\n")
+    expect run_command("wall finds") == printed([
+      "Unit  Not before  Because of           Directly after",
+      "A     AD 1200     penny in A           B",
+      `B     AD 43       nail, 6", bent in B  -`,
+    ])
+  })
+}
