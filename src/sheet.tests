@@ -35,7 +35,7 @@ test reading {
   ""                              => `line 1: the header has no column "context"`
   "context,type,drawn"            => `line 1: the header has no column "after"`
   "context,type,drawn,after,Type" => "line 1: two columns have the same name"
-  "context,type,drawn,after,x\n1,cut,,,\"\n\"\nx,cut,,," =>
+  "context,type,drawn,after,x\n1,cut,,,\"a\n\"\nx,cut,,," =>
     `line 4: "x" isn't a context's number, which is 1 to 9 digits`
 }
 

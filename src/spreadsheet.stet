@@ -1,5 +1,6 @@
 // Reads CSV as a spreadsheet saves it, with a header that names the columns.
 import csv
+import unicode
 
 // A mistake in a file, in words for the user.
 pub data RowError { line: Int, complaint: Text }
@@ -18,16 +19,49 @@ fn column_named(line: Int, header: [Text], wanted: Str) -> Size {
     else fail RowError { line, complaint: "the header has no column \"{wanted}\"" }
 }
 
-fn next_row(edit reader: csv.Reader) -> Bool {
-  reader.next() catch e { fail bad_csv(e.line, e.kind) }
+// A ditto mark's line, and the line that its row begins on.
+data Ditto { line: Int, row_line: Int }
+
+fn Ditto.refusal(self) -> RowError {
+  complaint =
+    "ditto marks must be written out, and a quoted cell can't begin with a comma or a line break"
+  RowError { line: @line, complaint }
+}
+
+// CSV reads all from one ditto mark to the next as one cell. This looks at the text itself, since
+// csv's reader doesn't say how a cell was quoted, and gives no cells for a row that it refuses.
+fn first_ditto(text: Str) -> Ditto? {
+  var is_quoted = false, row_line = 1
+  for index, line in text.trim_prefix("\u{feff}").lines() {
+    if not line.has('"') { continue }
+    if not is_quoted { row_line = index + 1 }
+    for piece in line.split(',') {
+      if not is_quoted and unicode.trim(piece) == `"` { return Ditto { line: index + 1, row_line } }
+      if piece.count(`"`) % 2 == 1 { is_quoted = not is_quoted }
+    }
+  }
+
+  none
+}
+
+// A ditto mark is refused only when it's reached, so that the earlier of two mistakes is reported.
+fn next_row(edit reader: csv.Reader, ditto: Ditto?) -> Bool {
+  has_row = reader.next() catch e {
+    if ditto is some(mark) and mark.line <= e.line { fail mark.refusal() }
+    fail bad_csv(e.line, e.kind)
+  }
+
+  if ditto is some(mark) and mark.row_line <= reader.line { fail mark.refusal() }
+  has_row
 }
 
 // Gives `handle` each row's line, and its cells in the columns `names`, in that order.
 pub fn each_row(text: Str, names: [Str], handle: fn(Int, [Str]) fails RowError) {
   var reader = csv.reader(text, ',')
-  header = if next_row(edit reader) { copy reader.row } else { List<Text>() }
+  ditto = first_ditto(text)
+  header = if next_row(edit reader, ditto) { copy reader.row } else { List<Text>() }
   columns = names.map(name => column_named(reader.line, header, name))
-  while next_row(edit reader) {
+  while next_row(edit reader, ditto) {
     // A spreadsheet saves an empty row as bare commas.
     if reader.row.all(entry => entry.is_blank()) { continue }
     if reader.row.size != header.size { fail bad_csv(reader.line, :wrong_cell_count) }

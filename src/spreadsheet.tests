@@ -68,3 +68,14 @@ test "no two cells in a column swallow the row between them" {
   rows[2][column] = each(Cell.all)
   expect_every_row(rows)
 }
+
+test "a ditto mark is refused in the header too" {
+  expect reading("{each("", "\u{feff}")}\",first,last\n\",a,b\n")
+    == ["line 1: ditto marks must be written out"]
+}
+
+test "a mistake above a ditto mark is reported first" {
+  expect reading("first,last\na\nb,\"\n")
+    == ["line 2: a row has a different number of cells than the header"]
+  expect reading("first,last\n6\",a\nb,\"\n") == ["line 2: an unquoted cell contains a quote"]
+}
