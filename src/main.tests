@@ -877,3 +877,22 @@ test "other quoted cells are read, also over several lines" with scenarios {
     ])
   })
 }
+
+test "a blank row above a header is skipped, and counts as a line" with scenarios {
+  with_wall("A\nB\n", () => {
+    write_file("finds", ",,\n \ndeposit,object,earliest\nB,coin,43\n")
+    write_file("sheet", ",,,\ncontext,type,drawn,after\n101,layer,A,\n")
+    expect run_command("wall finds --contexts sheet") == printed([
+      "Unit  Not before  Because of  Directly after",
+      "101   AD 43       coin in B   B",
+      "B     AD 43       coin in B   -",
+    ])
+
+    write_file("finds", ",,\n \ndeposit,object\nB,coin\n")
+    expect run_command("wall finds")
+      == refused(1, `finds: line 3: the header has no column "earliest"`)
+
+    write_file("finds", ",,\n \ndeposit,object,earliest\nQ,coin,43\n")
+    expect run_command("wall finds") == refused(1, `finds: line 4: the drawing has no deposit "Q"`)
+  })
+}
