@@ -79,3 +79,29 @@ test "a mistake above a ditto mark is reported first" {
     == ["line 2: a row has a different number of cells than the header"]
   expect reading("first,last\n6\",a\nb,\"\n") == ["line 2: an unquoted cell contains a quote"]
 }
+
+table Blank | typed: Str {
+  empty     | ""
+  spaces    | " \t"
+  comma     | ","
+  commas    | ", ,,,"
+  quoted    | `""," "`
+}
+
+test "blank rows change nothing but the line numbers, wherever they are" (gaps: [List<Blank>; 4]) {
+  rows: List<Str> = ["first,last", "a,b", "c,d"]
+  var lines = List<Str>(), expected = List<Text>()
+  for index, gap in gaps {
+    for blank in gap { lines.push(blank.typed) }
+    row = rows.get(index) else continue
+    lines.push(row)
+    if index > 0 { expected.push("line {lines.size}: {row.replace(",", "|")}") }
+  }
+
+  expect reading("{each("", "\u{feff}")}{lines.join(each("\n", "\r\n"))}") == expected
+}
+
+test "a file of blank rows is refused as an empty one is" (blanks: List<Blank>) {
+  expect reading(blanks.map(blank => "{blank.typed}\n").join(""))
+    == [`line 1: the header has no column "first"`]
+}
