@@ -26,6 +26,7 @@ None.
 14. Every deposit has the same date, for the same reason, with `--no-cuts` and without it.
 15. A side that could be either of two pits' is refused, and never given to a number that has no other edge.
 16. No sheet, find or context is dropped in silence by a repeated option or a ditto mark.
+17. A blank row in the finds or the sheet changes no table, wherever it is.
 
 ## Other rules
 - Each mark says which of its sides is inside the pit, and each edge carries its pit's number, so that
@@ -54,7 +55,7 @@ None.
 - A number that several sides end on is refused if, going inward from one of them, the next side in
   the row is another pit's far side or a near side of its own.
 - Two pits that each have a side within the other are a contradiction.
-- A blank row in the list of finds or the sheet is skipped. A second copy of a column that's read is refused.
+- A second copy of a column that's read is refused, in the list of finds or the sheet.
 - A ditto mark may have spaces before it too, and tabs and no-break spaces count as spaces.
 - A file that isn't UTF-8 counts as a mistake in it, and not as a file that can't be read.
 - Leading zeros count toward a context's nine digits, so `0000000007` is refused wherever it's written.

@@ -137,6 +137,8 @@ ordered only by what it touches, so it may get no date from the ground that the 
 The list is CSV, with the columns `deposit`, `object` and `earliest`. Others are ignored. A year is
 written as `1250`, `AD 43`, `43 CE`, `300 BC` or `300 BCE`. A find from a pit goes under its fill's letter.
 
+Blank rows are skipped, here and in the sheet, above the header too. They count in a refusal's line numbers.
+
 Ditto marks (`"`) must be written out, here and in the sheet, since CSV reads all from one to the next as
 one cell. So in any column, a quoted cell can't begin with a comma or a line break, even after spaces. One
 that does is refused, with its line. Any other quoted cell is read, also over several lines.

@@ -55,15 +55,23 @@ fn next_row(edit reader: csv.Reader, ditto: Ditto?) -> Bool {
   has_row
 }
 
+// A spreadsheet saves an empty row as bare commas.
+fn next_filled_row(edit reader: csv.Reader, ditto: Ditto?) -> Bool {
+  while next_row(edit reader, ditto) {
+    if not reader.row.all(entry => entry.is_blank()) { return true }
+  }
+
+  false
+}
+
 // Gives `handle` each row's line, and its cells in the columns `names`, in that order.
 pub fn each_row(text: Str, names: [Str], handle: fn(Int, [Str]) fails RowError) {
   var reader = csv.reader(text, ',')
   ditto = first_ditto(text)
-  header = if next_row(edit reader, ditto) { copy reader.row } else { List<Text>() }
-  columns = names.map(name => column_named(reader.line, header, name))
-  while next_row(edit reader, ditto) {
-    // A spreadsheet saves an empty row as bare commas.
-    if reader.row.all(entry => entry.is_blank()) { continue }
+  has_header = next_filled_row(edit reader, ditto)
+  (line, header) = if has_header { (reader.line, copy reader.row) } else { (1, List<Text>()) }
+  columns = names.map(name => column_named(line, header, name))
+  while next_filled_row(edit reader, ditto) {
     if reader.row.size != header.size { fail bad_csv(reader.line, :wrong_cell_count) }
 
     var cells = List<Str>()
