@@ -896,3 +896,24 @@ test "a blank row above a header is skipped, and counts as a line" with scenario
     expect run_command("wall finds") == refused(1, `finds: line 4: the drawing has no deposit "Q"`)
   })
 }
+
+test "a floor may break off at a stone, just above an older pit's side" with scenarios {
+  floor_and_pit = each(
+    [`C[_2_.2_]CC`, `CCCCC[F]CCC`, `CCCCC[1]CCC`],
+    [`C[_2._2_]CC`, `CCCCC[F]CCC`, `CCCCC[1]CCC`],
+    [`C[_2._2_]CC`, `CC[F]CCCCCC`, `CC[1]CCCCCC`],
+  )
+
+  with_wall("AAAAAAAAAAA\nC[GGGGGG]CC\n{floor_and_pit.join("\n")}\n", () => {
+    write_file("finds", coin_and_flint)
+    expect run_command("wall finds") == printed([
+      "Unit   Not before  Because of  Directly after",
+      "A      AD 1200     coin in C   G",
+      "G      AD 1200     coin in C   pit 2",
+      "pit 2  AD 1200     coin in C   F",
+      "F      AD 1200     coin in C   pit 1",
+      "pit 1  AD 1200     coin in C   C",
+      "C      AD 1200     coin in C   -",
+    ])
+  })
+}
