@@ -31,6 +31,7 @@ pub data Style {
   has_split_deposits: Bool = false,  // layers and fills that lie side by side
   has_long_numbers: Bool = false,    // which may run on under another edge's side
   has_bare_numbers: Bool = false,    // which take up all that's left of a floor
+  has_stones: Bool = false,          // which hide cells of floors and ledges
 }
 
 // Where another edge's side stands over the number of the pit that `event` dug.
@@ -46,6 +47,7 @@ pub type Site {
   pointed_pits: Set<Int> = Set(),             // by their events
   overruns: List<Overrun> = [],
   bare_numbers: List<Place> = [],
+  number_rows: Map<(Int, Int), Int> = Map(),  // where each mark's piece of edge is numbered
 }
 
 fn Site.new_deposit(edit self) -> Drawn {
@@ -176,6 +178,14 @@ fn Site.leave_gaps(edit self) {
   }
 }
 
+fn Site.drop_stones(edit self) {
+  for y in 0..height {
+    for x in 0..width {
+      if @has_one_of("_", y, x) and @rng.below(4) == 0 { @cells[y][x] = air }
+    }
+  }
+}
+
 // Each of these returns false if there's no room.
 fn Site.write_in_floor(edit self, piece: [(Int, Int)], digits: Str) -> Bool {
   (y, x) = piece.first_where(((row, start)) => {
@@ -187,6 +197,7 @@ fn Site.write_in_floor(edit self, piece: [(Int, Int)], digits: Str) -> Bool {
   }) else return false
 
   for step, digit in digits.bytes { @cells[y][x + step].character = Char(digit) }
+  for spot in piece { @number_rows[spot] = y }
   true
 }
 
@@ -219,6 +230,7 @@ fn Site.write_below(edit self, piece: [(Int, Int)], digits: Str) -> Bool {
     @cells[y + 1][start + step] = Drawn { ..air, character: Char(digit) }
   }
 
+  for spot in piece { @number_rows[spot] = y + 1 }
   for x in @other_sides(piece, y, start, start + digits.size) {
     @overruns.push(Overrun { event: @cells[y][last_marks[0]].event, y, x })
   }
@@ -420,19 +432,65 @@ fn Site.is_in_doubt(self, overrun: Overrun) -> Bool {
   not goes_on or @pointed_pits.has(event) or @pointed_pits.has(other)
 }
 
+// A side mark that comes just below the end of another pit's floor.
+data Junction { y: Int, x: Int, has_numbered_floor: Bool }
+
+fn Site.junction_at(self, y: Int, x: Int) -> Junction? {
+  if y == 0 or not @has_one_of(`[\/]`, y, x) { return none }
+  outward = if @has_one_of(`[\`, y, x) { -1 } else { 1 }
+  var floor = List<Drawn>()
+  while @has_one_of("_0123456789", y - 1, x + outward * (floor.size + 1)) {
+    floor.push(@cells[y - 1][x + outward * (floor.size + 1)])
+  }
+
+  end = try floor.first()
+  if end.event == @cells[y][x].event or @shows(end.event, y - 1, x) { return none }
+  Junction { y, x, has_numbered_floor: floor.any(cell => cell.character.is_digit()) }
+}
+
+// It may be a ledge if soil lies over the side, or unless each has a number of its own.
+fn Site.looks_like_ledge(self, junction: Junction) -> Bool {
+  Junction { y, x, has_numbered_floor } = junction
+  unicode.is_letter(@cells[y - 1][x].character)
+    or not has_numbered_floor
+    or @number_rows[(y, x)] < y
+}
+
+fn Site.junctions(self) -> List<Junction> {
+  @number_rows.keys().filter_map(((y, x)) => @junction_at(y, x))
+}
+
+// Whether this is a left side that touches another pit's in the next row, or a right side that
+// does.
+fn Site.touches_side_below(self, y: Int, x: Int) -> Bool {
+  marks = if @has_one_of(`[\`, y, x) { `[\` } else { `]/` }
+  @has_one_of(marks, y, x) and [x - 1, x, x + 1].any(column => {
+    @has_one_of(marks, y + 1, column) and not @shows(@cells[y][x].event, y + 1, column)
+  })
+}
+
+// Whether two pits' edges look like one line anywhere.
+fn Site.is_tangled(self) -> Bool {
+  @number_rows.keys().any(((y, x)) => @touches_side_below(y, x))
+    or @junctions().any(junction => @looks_like_ledge(junction))
+}
+
 fn Site.may_be_refused(self, error: EdgeError) -> Bool {
   has_doubt = @overruns.any(overrun => @is_in_doubt(overrun))
   match error {
-    :fork(_) | :no_number(_) => not @style.has_gaps
-    :two_numbers(_, _, _) => not @style.has_gaps or has_doubt
+    :fork(_) | :no_number(_) => not @style.has_gaps and @is_tangled()
+    :two_numbers(place, _, _) =>
+      has_doubt or (not @style.has_gaps and (@is_tangled() or @bare_numbers.has(place)))
     :shared_number(place) | :number_of_two_pits(place) => @bare_numbers.has(place) or has_doubt
-    :side_of_two_pits(_) => not @style.has_gaps
-    :stray_number(place) => @bare_numbers.has(place) or (not @style.has_gaps and has_doubt)
+    :side_of_two_pits(place) => not @style.has_gaps and (@is_tangled() or @bare_numbers.has(place))
+    :stray_number(place) if @bare_numbers.has(place) => true
+    :stray_number(_) =>
+      not @style.has_gaps and (has_doubt or (not @overruns.is_empty() and @is_tangled()))
     :number_too_large(_) => false
   }
 }
 
-// A wall may be refused if pits touch with no gap or a number is in doubt, but never misread.
+// A wall may be refused if its edges are tangled or a number is in doubt, but never misread.
 pub fn is_read_truly(seed: u64, style: Style) -> Bool {
   site = made_up_site(seed, style)
   misreading = site.misreading() catch EdgeError(e) {
@@ -494,6 +552,22 @@ test "a number that's all that's left of a floor never gets another pit's mark" 
   expect tried > 100
 }
 
+test "a wall with stones in its floors is read, unless two edges look like one line" {
+  set_time_limit(120s)
+  style = Style { has_every_ending: each(true, false), has_stones: true }
+  var read_with_stone_over_side = 0
+  for seed in 0..4000 {
+    site = made_up_site(u64(seed), style)
+    if not site.junctions().any(junction => site.cells[junction.y - 1][junction.x] == air) {
+      continue
+    }
+
+    if is_read_truly(u64(seed), style) { read_with_stone_over_side += 1 }
+  }
+
+  expect read_with_stone_over_side > 25
+}
+
 test "a side that's alone in ending on its number keeps it, whatever it faces across a gap" {
   style = Style { has_every_ending: true, has_long_numbers: true }
   expect is_read_truly(each(33682, 71026), Style { ..style, has_gaps: true })
@@ -504,6 +578,7 @@ test "a number is refused when its own side touches another pit's, and so seems 
   style = Style { has_every_ending: true, has_long_numbers: true }
   site = made_up_site(each(525394, 570774), style)
   expect site.misreading() fails EdgeError.stray_number(_)
+  expect not is_read_truly(1072298, Style { ..style, has_stones: true })
 }
 
 test "a wall is read when a thin stake-hole has no room for its number, and is rubbed out" {
