@@ -1,7 +1,15 @@
 # Notes
 
 ## Open questions about the spec
-None.
+- Does a floor "break off" if it ends in soil, as `[2FF]` does over `..[1]`? It's taken not to. Fill that runs
+  on over the side shows a ledge, so the two numbers are refused. Parting them there would give sides to the
+  wrong pit in crowded walls, against rule 15.
+- A numbered ledge with a stone beside it looks just like a floor that breaks off. If the side below has no
+  number of its own and runs into another pit's edge or number, it's read as that pit's, in spite of
+  rule 15. Is that acceptable, as it is in rule 9?
+- A ditto mark with words after it, as in `" but burnt`, looks just like the start of a quoted cell, and is
+  read as one. A bare `"` on a later row then closes it, and the rows between are lost, in spite of rule 16.
+  Should a cell of several lines be refused if those look like rows?
 
 ## Rules that must always hold
 1. A deposit that lies on another is later than it.

@@ -81,6 +81,9 @@ A pit's edge is a line of these marks. Whatever is between its two sides is its 
 - A number is part of a floor if it has `_`, `[` or `\` just to its left, or `_`, `]` or `/` just to
   its right. It then belongs to that floor alone, even if a point or a side stands over it.
 - A side moves by at most one column from row to row. For a gentler slope, use ledges.
+- A floor may break off, as at a stone, just above another pit's side. They're separate edges if that piece
+  of floor has its number in it, and the side has its own further down. A floor with no number, or with
+  soil beside its end, is read as that side's ledge.
 - If two left sides or two right sides touch, it's unclear which goes on, and the drawing is refused.
   Put a `.` in place of the older pit's mark there.
 

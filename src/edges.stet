@@ -57,17 +57,21 @@ fn starts_point(wall: Drawing, y: Int, x: Int) -> Bool {
   side_of(wall.at(y, x)) == :left and side_of(wall.at(y, x + 1)) == :right
 }
 
+// The end of a pit's numbered floor, which breaks off just above the side in `column`.
+data BrokenFloor { end: Spot, column: Int, pit: Int }
+
 type Tracer {
   wall: read Drawing,
   ids: Map<(Int, Int), Size> = Map(),  // of each mark and digit, for `lines`
   lines: UnionFind = UnionFind.new(),
-  numbers: List<(Spot, Int)> = [],     // each with the spot of its first digit
+  numbers: Map<Spot, Int> = Map(),     // by the spots of their first digits
   cut_floors: List<(Spot, Int)> = [],  // each with the column of the side that's below its end
   tags: Set<(Int, Int)> = Set(),       // the digits of the numbers that aren't part of a floor
   points: Set<(Int, Int)> = Set(),     // both marks of each point
   shafts: Set<(Int, Int)> = Set(),     // those of them that go on down: see `find_shafts`
   passing: Set<(Int, Int)> = Set(),    // the sides that go on past another's number
   reached: Set<(Int, Int)> = Set(),    // the sides that go on from a mark in the row above
+  broken_floors: List<BrokenFloor> = [],
 }
 
 fn Tracer.id(edit self, spot: (Int, Int)) -> Size { @ids.get_or_insert(spot, @ids.size) }
@@ -86,7 +90,7 @@ fn Tracer.read_number(edit self, y: Size, start: Size) {
   }
 
   number = digits.to_int() else fail EdgeError.number_too_large(@wall.place(y, start))
-  @numbers.push(((y, start), number))
+  @numbers[(y, start)] = number
   if not joins_right(@wall, y, start - 1) and not joins_right(@wall, y, end - 1) {
     for x in start..end { @tags.add((y, x)) }
   }
@@ -154,7 +158,7 @@ fn Tracer.sides_over(self, y: Int, start: Int) -> List<(Side, Int)> {
 
 // A long number may run on under another edge's side. If that side can go on down, it does.
 fn Tracer.find_passing_sides(edit self) {
-  for ((y, start), _) in copy @numbers {
+  for (y, start), _ in copy @numbers {
     sides = @sides_over(y, start)
     if sides.size < 2 { continue }
     for (side, x) in sides {
@@ -163,21 +167,70 @@ fn Tracer.find_passing_sides(edit self) {
   }
 }
 
-// A fork is refused, since nothing in the drawing says for sure which branch goes on. The exception
-// is a floor that runs up against a side that passes straight down: see `check_cut_floors`.
+// A fork is refused, since nothing in the drawing says for sure which branch goes on.
+fn Tracer.step_down(edit self, spot: Spot, column: Int) {
+  (y, x) = spot
+  if @reached.has((y + 1, column)) { fail EdgeError.fork(@wall.place(y, x)) }
+  @reached.add((y + 1, column))
+  @join((y, x), (y + 1, column))
+}
+
+// A floor that ends just above a side isn't always its ledge. It may run up against a side that
+// passes straight down, or break off with no fill beside it. Those two are settled later.
 fn Tracer.join_to_next_row(edit self, side: Side, y: Size) {
   for x in 0..@wall.rows[y].cells.size {
     for branch, column in @steps_down(side, y, x) {
+      if branch > 0 { fail EdgeError.fork(@wall.place(y, x)) }
       if is_floor(@wall.at(y, x)) and @steps_down(side, y, column).has(column) {
         @cut_floors.push(((y, x), column))
-        continue
+      } else if @wall.at(y, column) is not :soil(_) and @number_in_floor(side, y, x) is some(pit) {
+        @broken_floors.push(BrokenFloor { end: (y, x), column, pit })
+      } else {
+        @step_down((y, x), column)
       }
-
-      if branch > 0 or @reached.has((y + 1, column)) { fail EdgeError.fork(@wall.place(y, x)) }
-      @reached.add((y + 1, column))
-      @join((y, x), (y + 1, column))
     }
   }
+}
+
+// The nearest number that's written in the floor, if any, that ends here above a side.
+fn Tracer.number_in_floor(self, side: Side, y: Size, end: Size) -> Int? {
+  var x: Int = end
+  while is_floor(@wall.at(y, x)) {
+    if @numbers.get((y, x)) is some(number) { return number }
+    x -= side.inward
+  }
+
+  none
+}
+
+// The row and pit of each line's lowest number, counting one under a point that isn't joined yet.
+fn Tracer.lowest_numbers(edit self) -> Map<Size, (Size, Int)> {
+  var lowest = Map<Size, (Size, Int)>()
+  for (y, start), number in copy @numbers {
+    lowest[@line_at((y, start))] = (y, number)
+    var x: Int = start
+    while @tags.has((y, x)) {
+      if @points.has((y - 1, x)) { lowest[@line_at((y - 1, x))] = (y, number) }
+      x += 1
+    }
+  }
+
+  lowest
+}
+
+// A floor that breaks off is a ledge of the side below, unless that has another pit's number
+// further down. All are judged before any is joined, since a ledge's number isn't a side's own.
+fn Tracer.join_broken_floors(edit self) {
+  lowest_numbers = @lowest_numbers()
+  var ledges = List<BrokenFloor>()
+  for floor in copy @broken_floors {
+    y = floor.end.0
+    lowest = lowest_numbers.get(@line_at((y + 1, floor.column)))
+    if lowest is some((row, pit)) and row > y and pit != floor.pit { continue }
+    ledges.push(floor)
+  }
+
+  for ledge in ledges { @step_down(ledge.end, ledge.column) }
 }
 
 // The line that could take a tag's digit from the row above. If that's a side that could also go on
@@ -193,7 +246,7 @@ fn Tracer.line_over_tag(edit self, y: Int, x: Int) -> Size? {
 fn Tracer.check_shared_tags(edit self) {
   var pointed_lines = Set<Size>()
   for spot in copy @points { pointed_lines.add(@line_at(spot)) }
-  for ((y, start), _) in copy @numbers {
+  for (y, start), _ in copy @numbers {
     var lines = Set<Size>(), x: Int = start
     while @tags.has((y, x)) {
       if @line_over_tag(y, x) is some(line) { lines.add(line) }
@@ -217,10 +270,9 @@ fn Tracer.number_points(edit self) {
 // The side below a floor that was cut off has to have a number further down. Otherwise it might
 // be that floor's own side, and the floor a ledge.
 fn Tracer.check_cut_floors(edit self) {
-  var lowest_numbers = Map<Size, Size>()
-  for ((y, x), _) in copy @numbers { lowest_numbers[@line_at((y, x))] = y }
+  lowest_numbers = @lowest_numbers()
   for ((y, x), column) in copy @cut_floors {
-    if lowest_numbers.get(@line_at((y + 1, column))) is some(row) and row <= y {
+    if lowest_numbers.get(@line_at((y + 1, column))) is some((row, _)) and row <= y {
       fail EdgeError.fork(@wall.place(y, x))
     }
   }
@@ -229,7 +281,7 @@ fn Tracer.check_cut_floors(edit self) {
 // The pit that each numbered line belongs to.
 fn Tracer.pits_by_line(edit self) -> Map<Size, Int> {
   var pits = Map<Size, Int>()
-  for ((y, x), number) in copy @numbers {
+  for (y, x), number in copy @numbers {
     pit = pits.get_or_insert(@line_at((y, x)), number)
     if pit != number { fail EdgeError.two_numbers(@wall.place(y, x), pit, number) }
   }
@@ -251,7 +303,7 @@ fn next_side_inward(wall: Drawing, side: Side, y: Int, start: Int) -> (Side, Int
 // Sides that end on one number have to be one pit's. Going into a pit, the next side is either its
 // own far side or the near side of a later pit, so anything else shows that they aren't.
 fn Tracer.check_shared_sides(edit self, pits: Map<Size, Int>) {
-  for ((y, start), number) in copy @numbers {
+  for (y, start), number in copy @numbers {
     ending = @sides_over(y, start).filter(((_, x)) => not @passing.has((y - 1, x)))
     if ending.size < 2 { continue }
     for (side, x) in ending {
@@ -267,7 +319,7 @@ fn Tracer.check_shared_sides(edit self, pits: Map<Size, Int>) {
 // A number with one side over it may be all that's left of a floor. So that side mustn't be able to
 // go on down as another pit's, which it can unless that pit's edge comes down from another mark.
 fn Tracer.check_lone_sides(edit self, pits: Map<Size, Int>) {
-  for ((y, start), number) in copy @numbers {
+  for (y, start), number in copy @numbers {
     [(side, x)] = @sides_over(y, start) else continue
     onward = x + side.inward
     if side_of(@wall.at(y, onward)) != side or @reached.has((y, onward)) { continue }
@@ -287,6 +339,7 @@ pub fn trace_edges(wall: Drawing) -> Map<Spot, Edge> {
     for side in Side.all { tracer.join_to_next_row(side, y) }
   }
 
+  tracer.join_broken_floors()
   tracer.number_points()
   tracer.check_cut_floors()
   pits = tracer.pits_by_line()
@@ -308,7 +361,7 @@ pub fn trace_edges(wall: Drawing) -> Map<Spot, Edge> {
     }
   }
 
-  for ((y, x), _) in copy tracer.numbers {
+  for (y, x), _ in copy tracer.numbers {
     if not drawn_lines.has(tracer.line_at((y, x))) { fail EdgeError.stray_number(wall.place(y, x)) }
   }
 

@@ -40,6 +40,35 @@ test "a side that could belong to either of two ledges is refused" {
     == "line 2, column 2: the edge forks below here, so leave a gap in the older pit's edge"
 }
 
+test "a numbered floor that breaks off is apart from a side that has its own number" {
+  expect traced([`[2.2]`, each(`  [1]`, `  \1/`)]) == ["22.22", "..111"]
+  expect traced([`[2.2]`, `[1]  `]) == ["22.22", "111.."]
+  expect traced([`[2_`, `   [F]`, `   1 1`]) == ["222", "...1.1", "......"]
+  expect traced([`[3.`, `  [`, `  5`]) == ["33.", "..5", "..."]
+  expect traced([`\1  /`, `  \/ `, `  2  `]) == ["11..2", "..22.", "....."]
+  expect traced([`[2.2__]`, each(`  [_FF]`, `  [_..]`), `    [1]`])
+    == ["22.2222", "..11..1", "....111"]
+  expect traced([`[3`, `  [2`, `    [1]`]) == ["33", "..22", "....111"]
+  expect traced([`[1.[F]`, `  [_2]`]) == ["11.2.2", "..2222"]
+}
+
+test "any other floor that ends above a side is its ledge" {
+  expect traced([`[2..]`, each(`  [_]`, `  [2]`)]) == ["22..2", "..222"]
+  expect traced([`[_.2]`, `  [1 `]) == ["11.22", "..11."]
+  expect refusal([`[2FF]`, `  [1]`])
+    == "line 2, column 4: pit 1's edge runs into pit 2's, so leave a gap in the older one"
+}
+
+test "a side with no number, under two pits' broken floors, is refused" {
+  expect refusal([`[2...3]`, `  [_]  `])
+    == "line 1, column 6: pit 3's edge runs into pit 2's, so leave a gap in the older one"
+}
+
+test "a side under a broken floor is refused if it could go on past its number" {
+  expect refusal([`[2.2__]`, `  \FFF/`, `  7\3/ `])
+    .starts_with("line 3, column 3: the side over this number may be another pit's")
+}
+
 test "a side with no floor takes the number below it" {
   expect traced([`[   ]`, `12  12`]) == ["12...12", "......"]
   expect traced([`\  `, ` \ `, ` 7 `]) == ["7..", ".7.", "..."]
@@ -117,7 +146,7 @@ test "points that touch keep their own numbers" {
 
 test "a point may be numbered on a ledge too, but not differently" {
   expect traced([`\1  /`, `  \/ `, `  1  `]) == ["11..1", "..11.", "....."]
-  expect refusal([`\1  /`, `  \/ `, `  2  `])
+  expect refusal([`\1FF/`, `  \/ `, `  2  `])
     == "line 3, column 3: pit 2's edge runs into pit 1's, so leave a gap in the older one"
 }
 

@@ -186,6 +186,17 @@ fn Site.drop_stones(edit self) {
   }
 }
 
+// A number on a ledge that has no fill beside it doesn't do for the edge below, if that touches
+// another.
+fn Site.is_loose_ledge(self, piece: [(Int, Int)], y: Int, x: Int) -> Bool {
+  end = [x - 1, x + 1].first_where(next => piece.has((y + 1, next)) and not piece.has((y, next)))
+    else return false
+  if unicode.is_letter(@cells[y][end].character) { return false }
+
+  nearby = piece.filter(spot => spot.0 > y).flat_map(((row, column)) => around(row, column))
+  nearby.any(spot => not piece.has(spot) and @has_one_of(`[\_/]0123456789`, spot.0, spot.1))
+}
+
 // Each of these returns false if there's no room.
 fn Site.write_in_floor(edit self, piece: [(Int, Int)], digits: Str) -> Bool {
   (y, x) = piece.first_where(((row, start)) => {
@@ -193,7 +204,9 @@ fn Site.write_in_floor(edit self, piece: [(Int, Int)], digits: Str) -> Bool {
       piece.has((row, column)) and @cells[row][column].character == '_'
     }
 
-    fits and (piece.has((row, start - 1)) or piece.has((row, start + digits.size)))
+    fits
+      and (piece.has((row, start - 1)) or piece.has((row, start + digits.size)))
+      and not @is_loose_ledge(piece, row, start)
   }) else return false
 
   for step, digit in digits.bytes { @cells[y][x + step].character = Char(digit) }
@@ -556,7 +569,7 @@ test "a wall with stones in its floors is read, unless two edges look like one l
   set_time_limit(120s)
   style = Style { has_every_ending: each(true, false), has_stones: true }
   var read_with_stone_over_side = 0
-  for seed in 0..4000 {
+  for seed in 0..20_000 {
     site = made_up_site(u64(seed), style)
     if not site.junctions().any(junction => site.cells[junction.y - 1][junction.x] == air) {
       continue

@@ -59,6 +59,15 @@ BEGIN { row("BBBBB[FFFF]\\GGGGGGG/"); row(".#.#\\%/.") }' > wall
 test "$(wc -l < out)" -eq 20004
 test "$(grep '^G ' out | tr ',' '\n' | wc -l)" -eq 10000
 
+# 10,000 floors that each break off at a stone, just above an older pit's side.
+awk 'BEGIN {
+  for (pit = 10001; pit <= 20000; pit++) print "[" pit "." pit "__]\n......[FFFFF]\n......[" pit + 10000 "]\n"
+}' > wall
+
+"$PROGRAM" wall > out
+test "$(wc -l < out)" -eq 20002
+test "$(grep -c '^pit [0-9]*  F$' out)" -eq 10000
+
 # 10,000 pits in corners, each with a left side in one wall and a right side in the next.
 awk 'BEGIN {
   for (pit = 10001; pit <= 20000; pit++) print "B[FFGG\n." pit "\n\nHHFF]B\n" pit "\n"
