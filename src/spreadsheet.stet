@@ -31,9 +31,9 @@ fn Ditto.refusal(self) -> RowError {
 // CSV reads all from one ditto mark to the next as one cell. This looks at the text itself, since
 // csv's reader doesn't say how a cell was quoted, and gives no cells for a row that it refuses.
 fn first_ditto(text: Str) -> Ditto? {
+  if not text.has('"') { return none }
   var is_quoted = false, row_line = 1
   for index, line in text.trim_prefix("\u{feff}").lines() {
-    if not line.has('"') { continue }
     if not is_quoted { row_line = index + 1 }
     for piece in line.split(',') {
       if not is_quoted and unicode.trim(piece) == `"` { return Ditto { line: index + 1, row_line } }
