@@ -565,6 +565,11 @@ test "a number that's all that's left of a floor never gets another pit's mark" 
   expect tried > 100
 }
 
+test "a site where such a number once took a later pit's side is refused" {
+  site = made_up_site(25, Style { has_split_deposits: true, has_bare_numbers: true })
+  expect site.misreading() fails EdgeError.side_of_two_pits(Place { line: 10, column: 19 })
+}
+
 test "a wall with stones in its floors is read, unless two edges look like one line" {
   set_time_limit(120s)
   style = Style { has_every_ending: each(true, false), has_stones: true }
