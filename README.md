@@ -136,6 +136,21 @@ ordered only by what it touches, so it may get no date from the ground that the 
 - Soil in the row of numbers, as J is in `3JJJ3`.
 - Soil beyond a stone, a ledge or a later pit, as H is in `[FF.HH`, `\_FFHH` and `[FF[G]HH`.
 
+### Other limits
+- The layer over a thin `[]` stake-hole isn't put after it. Draw the hole's top row with some fill, as
+  `[F]`, or give the order under `after` in a sheet.
+- Two pits' numbers with no column between them are read as one number, so `1` and `2` under `][` make
+  one pit 12. Leave a column between them, as with `1.2` under `].[`.
+- A title or key without `# ` is read as soil. Begin each of its lines with `# `.
+- A hump's unnumbered flat top goes a row above its sides, as below, so `/_\` is refused.
+- A hump's sides count as its pit's, so a pit with a whole hump is never one-sided. If that leaves some
+  fill with no order from its pit, give the order in a sheet.
+
+```
+B[FFF_FFF]B
+B[_1/B\__]B
+```
+
 ## Listing finds
 The list is CSV, with the columns `deposit`, `object` and `earliest`. Others are ignored. A year is
 written as `1250`, `AD 43`, `43 CE`, `300 BC` or `300 BCE`. A find from a pit goes under its fill's letter.
@@ -277,7 +292,8 @@ directly after, and a contradiction that's reported is a real loop. The proofs a
 on those checks, which stop the program if they fail.
 
 Only tested:
-- Reading the options and the three files, including years BC and AD, and which lines are comments.
+- Reading the options and the three files, including a repeated option, ditto marks, blank rows, years BC
+  and AD, and which lines are comments.
 - Which pit a mark belongs to, and the order of two edges that touch each other.
 - Which context a letter or pit is part of, and which unit a find is in.
 - That the command hands each step's answer to the next, and that `--no-cuts` changes no refusal.
@@ -287,13 +303,16 @@ Only tested:
 How it's tested:
 - Thousands of made-up sites, whose true history is known, are checked for every mark's pit, for any
   link that's made up, and for any that's missed although the rules above give it. Their pits end in a
-  floor, in a point or at the bottom of the dig, their layers and fills lie side by side, and their
-  numbers run on under other pits' sides. None has a hump.
+  floor, in a point or at the bottom of the dig, their layers and fills lie side by side, and stones
+  hide parts of their floors. Their numbers run on under other pits' sides, or take up all that's left of
+  a floor. Each has to be read unless two edges look like one line or a number is in doubt. None has a hump.
 - The whole table, with its dates, is compared with a slow model, on walls of layers and on such sites.
 - Hundreds of made-up sheets are compared with it too, with finds under letters and numbers. Where one is
   refused, each step has to be true and lead on to the next. A sheet with only a header has to change no table.
 - Those sites and sheets are run with `--no-cuts` too, and compared with the whole table or the refusal.
 - Cuts of each ending are tried in every position beside a few others.
+- Made-up CSV, with quoted cells, ditto marks and blank rows, has to give every row with its line, or be
+  refused at the first ditto mark.
 
 A piece of edge that's left without its number isn't always refused. If it touches another pit's edge
 or number, it can be read as that pit's. NOTES.md says when.
