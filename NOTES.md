@@ -1,16 +1,5 @@
 # Notes
 
-## Open questions about the spec
-- Does a floor "break off" if it ends in soil, as `[2FF]` does over `..[1]`? It's taken not to. Fill that runs
-  on over the side shows a ledge, so the two numbers are refused. Parting them there would give sides to the
-  wrong pit in crowded walls, against rule 15.
-- A numbered ledge with a stone beside it looks just like a floor that breaks off. If the side below has no
-  number of its own and runs into another pit's edge or number, it's read as that pit's, in spite of
-  rule 15. Is that acceptable, as it is in rule 9?
-- A ditto mark with words after it, as in `" but burnt`, looks just like the start of a quoted cell, and is
-  read as one. A bare `"` on a later row then closes it, and the rows between are lost, in spite of rule 16.
-  Should a cell of several lines be refused if those look like rows?
-
 ## Rules that must always hold
 1. A deposit that lies on another is later than it.
 2. A pit is later than everything it cuts, and earlier than its fill, also where a wall shows only one
@@ -33,7 +22,10 @@
 13. With `--no-cuts`, no pit or cut has a row or is named under `Directly after`.
 14. Every deposit has the same date, for the same reason, with `--no-cuts` and without it.
 15. A side that could be either of two pits' is refused, and never given to a number that has no other edge.
-16. No sheet, find or context is dropped in silence by a repeated option or a ditto mark.
+    The limit is that below a numbered ledge with a stone beside it, an unnumbered side that touches another
+    pit's edge or number is read as that pit's.
+16. No sheet, find or context is dropped in silence by a repeated option or a ditto mark. The limit is that
+    a ditto mark with words after it opens a quoted cell, so a later bare one can swallow the rows between.
 17. A blank row in the finds or the sheet changes no table, wherever it is.
 
 ## Other rules

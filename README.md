@@ -83,7 +83,10 @@ A pit's edge is a line of these marks. Whatever is between its two sides is its 
 - A side moves by at most one column from row to row. For a gentler slope, use ledges.
 - A floor may break off, as at a stone, just above another pit's side. They're separate edges if that piece
   of floor has its number in it, and the side has its own further down. A floor with no number, or with
-  soil beside its end, is read as that side's ledge.
+  soil beside its end, is read as that side's ledge. So `[2FF]` over `..[1]` is one edge with two numbers,
+  and is refused.
+- Below a numbered ledge with a stone beside it, an unnumbered side that touches another pit's edge or
+  number is read as that pit's. Number the side.
 - If two left sides or two right sides touch, it's unclear which goes on, and the drawing is refused.
   Put a `.` in place of the older pit's mark there.
 
@@ -159,7 +162,8 @@ Blank rows are skipped, here and in the sheet, above the header too. They count 
 
 Ditto marks (`"`) must be written out, here and in the sheet, since CSV reads all from one to the next as
 one cell. So in any column, a quoted cell can't begin with a comma or a line break, even after spaces. One
-that does is refused, with its line. Any other quoted cell is read, also over several lines.
+that does is refused, with its line. Any other quoted cell is read, also over several lines. So a ditto
+mark with words after it opens a quoted cell, and a later bare one can swallow the rows between with no warning.
 
 ## Listing contexts
 `--contexts SHEET` reads the site's sheet, with or without a list of finds. It's CSV too, with a row for
