@@ -188,7 +188,7 @@ spec fn feature_at(wall: Drawing, edges: Map<Spot, Edge>, y: Int, x: Int) -> Fea
   if not (0 <= y < wall.rows.size and 0 <= x < wall.rows[y].cells.size) { return none }
   match wall.rows[y].cells[x] {
     :soil(letter) => Feature.soil(letter)
-    :mark(_) | :digit(_) => Feature.edge(try edges.get((y, x)))
+    :mark(_) | :digit(_) => Feature.edge(try edges.get(Spot { y, x }))
     :blank => none
   }
 }
@@ -242,7 +242,7 @@ spec fn is_shown(row: [Feature?], row_below: [Feature?], link: Link) -> Bool {
 // Whether all of the pit's side marks in this row's wall are on the one side.
 spec fn is_one_sided(wall: Drawing, edges: Map<Spot, Edge>, y: Int, pit: Int, side: Side) -> Bool {
   every spot, edge in edges {
-    if edge.pit == pit and wall.is_same_wall(y, spot.0) and edge.mark.side() is some(other) {
+    if edge.pit == pit and wall.is_same_wall(y, spot.y) and edge.mark.side() is some(other) {
       other == side
     }
   }
@@ -250,7 +250,7 @@ spec fn is_one_sided(wall: Drawing, edges: Map<Spot, Edge>, y: Int, pit: Int, si
 
 // Whether this cell is on the fill's hand of a side mark, with only soil from the mark up to it.
 spec fn is_in_reach(wall: Drawing, mark: Spot, side: Side, x: Int) -> Bool {
-  (y, start) = mark
+  Spot { y, x: start } = mark
   match side {
     :left => start < x and every column in start + 1..=x { wall.at(y, column) is :soil(_) }
     :right => x < start and every column in x..start { wall.at(y, column) is :soil(_) }
@@ -258,7 +258,7 @@ spec fn is_in_reach(wall: Drawing, mark: Spot, side: Side, x: Int) -> Bool {
 }
 
 spec fn reaches(wall: Drawing, mark: Spot, side: Side, unit: Unit) -> Bool {
-  unit is :deposit(letter) and wall.rows.get(mark.0) is some(row) and any x in 0..row.cells.size {
+  unit is :deposit(letter) and wall.rows.get(mark.y) is some(row) and any x in 0..row.cells.size {
     row.cells[x] == :soil(letter) and is_in_reach(wall, mark, side, x)
   }
 }
@@ -268,7 +268,7 @@ spec fn is_fill_from(wall: Drawing, edges: Map<Spot, Edge>, mark: Spot, link: Li
   edges.get(mark) is some(edge)
     and link.older == :pit(edge.pit)
     and edge.mark.side() is some(side)
-    and is_one_sided(wall, edges, mark.0, edge.pit, side)
+    and is_one_sided(wall, edges, mark.y, edge.pit, side)
     and reaches(wall, mark, side, link.later)
 }
 
@@ -300,7 +300,7 @@ fn features_in_row(wall: Drawing, edges: Map<Spot, Edge>, y: Size) -> List<Featu
   row = wall.rows.get(y) else return []
   List.filled_by(row.cells.size, x => match row.cells[x] {
     :soil(letter) => some(Feature.soil(letter))
-    :mark(_) | :digit(_) => edges.get((y, x)).map(edge => Feature.edge(edge))
+    :mark(_) | :digit(_) => edges.get(Spot { y, x }).map(edge => Feature.edge(edge))
     :blank => none
   })
 }
@@ -413,7 +413,7 @@ fn Contacts.note_fill(edit self, line: Int, edit passed: List<(Unit, Size)>, pit
 
 // Puts the unbroken run of soil on the fill's hand of a side mark after its pit.
 fn Contacts.note_reached(edit self, wall: Drawing, mark: Spot, side: Side, pit: Int) {
-  require mark.0 < wall.rows.size
+  require 0 <= mark.y < wall.rows.size
   claim identical(@units, old @units)
   claim every link: Link {
     @links.has(link)
@@ -421,7 +421,7 @@ fn Contacts.note_reached(edit self, wall: Drawing, mark: Spot, side: Side, pit: 
         or (link.older == :pit(pit) and reaches(wall, mark, side, link.later)))
   }
 
-  (y, start) = mark
+  Spot { y, x: start } = mark
   var x = start + side.inward
   while wall.at(y, x) is :soil(letter) {
     invariant x - side.inward == start or is_in_reach(wall, mark, side, x - side.inward)
@@ -450,19 +450,20 @@ data ShownSide { top: Size, pit: Int, side: Side }
 fn shown_sides(tops: [Size], edges: Map<Spot, Edge>) -> Set<ShownSide> {
   claim every spot, edge in edges {
     if edge.mark.side() is some(side) {
-      tops.get(spot.0) is some(top) and result.has(ShownSide { top, pit: edge.pit, side })
+      tops.get(spot.y) is some(top) and result.has(ShownSide { top, pit: edge.pit, side })
     }
   }
 
   claim every shown in result {
     any spot, edge in edges {
-      tops.get(spot.0) == shown.top and edge.pit == shown.pit and edge.mark.side() == shown.side
+      tops.get(spot.y) == shown.top and edge.pit == shown.pit and edge.mark.side() == shown.side
     }
   }
 
   var sides = Set<ShownSide>()
-  for (y, _), edge in edges {
-    if edge.mark.side() is some(side) { sides.add(ShownSide { top: tops[y], pit: edge.pit, side }) }
+  for spot, edge in edges {
+    side = edge.mark.side() else continue
+    sides.add(ShownSide { top: tops[spot.y], pit: edge.pit, side })
   }
 
   sides
@@ -486,8 +487,8 @@ fn Contacts.note_one_sided_fill(edit self, wall: Drawing, edges: Map<Spot, Edge>
     }
 
     side = edge.mark.side() else continue
-    far_side = ShownSide { top: tops[spot.0], pit: edge.pit, side: side.opposite() }
-    prove is_one_sided(wall, edges, spot.0, edge.pit, side) == not shown.has(far_side)
+    far_side = ShownSide { top: tops[spot.y], pit: edge.pit, side: side.opposite() }
+    prove is_one_sided(wall, edges, spot.y, edge.pit, side) == not shown.has(far_side)
     if not shown.has(far_side) { @note_reached(wall, spot, side, edge.pit) }
   }
 }

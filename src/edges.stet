@@ -6,8 +6,17 @@
 import graph { UnionFind }
 import ./drawing { Cell, Drawing, Mark, Place, Side }
 
-// A cell's row and column in the grid.
-pub type Spot = (Size, Size)
+// A cell's row and column in the grid. It may be outside the drawing, where all is blank.
+pub data Spot { y: Int, x: Int }
+
+fn Spot.above(self) -> Spot { Spot { y: @y - 1, x: @x } }
+fn Spot.below(self) -> Spot { Spot { y: @y + 1, x: @x } }
+fn Spot.left(self) -> Spot { Spot { y: @y, x: @x - 1 } }
+fn Spot.right(self) -> Spot { Spot { y: @y, x: @x + 1 } }
+
+// The next cell along the row, going into a pit from one of its sides, or out of it.
+fn Spot.inward(self, side: Side) -> Spot { Spot { y: @y, x: @x + side.inward } }
+fn Spot.outward(self, side: Side) -> Spot { Spot { y: @y, x: @x - side.inward } }
 
 pub data Edge { pit: Int, mark: Mark }
 
@@ -39,118 +48,122 @@ pub fn EdgeError.message(self) -> Text {
   }
 }
 
-fn side_of(cell: Cell) -> Side? {
-  if cell is :mark(mark) { mark.side() } else { none }
+fn cell_at(wall: Drawing, spot: Spot) -> Cell { wall.at(spot.y, spot.x) }
+
+fn place_of(wall: Drawing, spot: Spot) -> Place { wall.place(spot.y, spot.x) }
+
+fn side_at(wall: Drawing, spot: Spot) -> Side? {
+  if cell_at(wall, spot) is :mark(mark) { mark.side() } else { none }
 }
 
-fn is_floor(cell: Cell) -> Bool { cell is :mark(:floor) | :digit(_) }
+fn is_floor(wall: Drawing, spot: Spot) -> Bool { cell_at(wall, spot) is :mark(:floor) | :digit(_) }
 
-// Whether the line goes on from this cell to the one on its right.
-fn joins_right(wall: Drawing, y: Int, x: Int) -> Bool {
-  cell = wall.at(y, x)
-  next = wall.at(y, x + 1)
-  (is_floor(cell) or side_of(cell) == :left) and (is_floor(next) or side_of(next) == :right)
+// Whether the line goes on along the row, from this cell to the next one inward from `side`.
+fn joins_inward(wall: Drawing, spot: Spot, side: Side) -> Bool {
+  next = spot.inward(side)
+  (is_floor(wall, spot) or side_at(wall, spot) == side)
+    and (is_floor(wall, next) or side_at(wall, next) == side.opposite())
 }
 
-// Whether this cell and the one on its right are two sides that meet.
-fn starts_point(wall: Drawing, y: Int, x: Int) -> Bool {
-  side_of(wall.at(y, x)) == :left and side_of(wall.at(y, x + 1)) == :right
+// Whether this cell is a side that meets the opposite one.
+fn is_point(wall: Drawing, spot: Spot) -> Bool {
+  side_at(wall, spot) is some(side) and side_at(wall, spot.inward(side)) == side.opposite()
 }
 
-// The end of a pit's numbered floor, which breaks off just above the side in `column`.
-data BrokenFloor { end: Spot, column: Int, pit: Int }
+// The end of a pit's numbered floor, which breaks off just above a side.
+data BrokenFloor { end: Spot, side_below: Spot, pit: Int }
 
 type Tracer {
   wall: read Drawing,
-  ids: Map<(Int, Int), Size> = Map(),  // of each mark and digit, for `lines`
+  ids: Map<Spot, Size> = Map(),  // of each mark and digit, for `lines`
   lines: UnionFind = UnionFind.new(),
-  numbers: Map<Spot, Int> = Map(),     // by the spots of their first digits
-  cut_floors: List<(Spot, Int)> = [],  // each with the column of the side that's below its end
-  tags: Set<(Int, Int)> = Set(),       // the digits of the numbers that aren't part of a floor
-  points: Set<(Int, Int)> = Set(),     // both marks of each point
-  shafts: Set<(Int, Int)> = Set(),     // those of them that go on down: see `find_shafts`
-  passing: Set<(Int, Int)> = Set(),    // the sides that go on past another's number
-  reached: Set<(Int, Int)> = Set(),    // the sides that go on from a mark in the row above
+  numbers: Map<Spot, Int> = Map(),      // by the spots of their first digits
+  cut_floors: List<(Spot, Spot)> = [],  // each with the side that's below its end
+  tags: Set<Spot> = Set(),              // the digits of the numbers that aren't part of a floor
+  points: Set<Spot> = Set(),            // both marks of each point
+  shafts: Set<Spot> = Set(),            // those of them that go on down: see `find_shafts`
+  passing: Set<Spot> = Set(),           // the sides that go on past another's number
+  reached: Set<Spot> = Set(),           // the sides that go on from a mark in the row above
   broken_floors: List<BrokenFloor> = [],
 }
 
-fn Tracer.id(edit self, spot: (Int, Int)) -> Size { @ids.get_or_insert(spot, @ids.size) }
+fn Tracer.id(edit self, spot: Spot) -> Size { @ids.get_or_insert(spot, @ids.size) }
 
-fn Tracer.line_at(edit self, spot: (Int, Int)) -> Size { @lines.find(@id(spot)) }
+fn Tracer.line_at(edit self, spot: Spot) -> Size { @lines.find(@id(spot)) }
 
-fn Tracer.join(edit self, first: (Int, Int), second: (Int, Int)) {
-  _ = @lines.union(@id(first), @id(second))
-}
+fn Tracer.join(edit self, first: Spot, second: Spot) { _ = @lines.union(@id(first), @id(second)) }
 
-fn Tracer.read_number(edit self, y: Size, start: Size) {
-  var digits = "", end: Int = start
-  while @wall.at(y, end) is :digit(digit) {
+fn Tracer.read_number(edit self, start: Spot) {
+  var digits = "", end = start
+  while cell_at(@wall, end) is :digit(digit) {
     digits.push_char(digit)
-    end += 1
+    end = end.right()
   }
 
-  number = digits.to_int() else fail EdgeError.number_too_large(@wall.place(y, start))
-  @numbers[(y, start)] = number
-  if not joins_right(@wall, y, start - 1) and not joins_right(@wall, y, end - 1) {
-    for x in start..end { @tags.add((y, x)) }
+  number = digits.to_int() else fail EdgeError.number_too_large(place_of(@wall, start))
+  @numbers[start] = number
+  if not joins_inward(@wall, start, :right) and not joins_inward(@wall, end.left(), :left) {
+    for x in start.x..end.x { @tags.add(Spot { y: start.y, x }) }
   }
 }
 
 fn Tracer.join_along_row(edit self, y: Size) {
   for x in 0..@wall.rows[y].cells.size {
-    if joins_right(@wall, y, x) {
-      @join((y, x), (y, x + 1))
-      if starts_point(@wall, y, x) { @points.extend([(y, x), (y, x + 1)]) }
+    spot = Spot { y, x }
+    if joins_inward(@wall, spot, :left) {
+      @join(spot, spot.right())
+      if is_point(@wall, spot) { @points.extend([spot, spot.right()]) }
     }
 
-    if @wall.at(y, x) is :digit(_) and @wall.at(y, x - 1) is not :digit(_) { @read_number(y, x) }
+    if cell_at(@wall, spot) is :digit(_) and cell_at(@wall, spot.left()) is not :digit(_) {
+      @read_number(spot)
+    }
   }
 }
 
 // A thin stake-hole's upright sides run down together to its numbered point. Any other sides end
 // where they meet, since what's below them may be another pit's.
 fn Tracer.find_shafts(edit self) {
-  for (y, x) in copy @points {
-    if not starts_point(@wall, y, x) { continue }
-    if not @tags.has((y + 1, x)) and not @tags.has((y + 1, x + 1)) { continue }
-    var row = y - 1
-    while @wall.at(row, x) is :mark(:left_wall) and @wall.at(row, x + 1) is :mark(:right_wall) {
-      @shafts.extend([(row, x), (row, x + 1)])
-      row -= 1
+  for point in copy @points {
+    if side_at(@wall, point) != :left { continue }
+    if not @tags.has(point.below()) and not @tags.has(point.below().right()) { continue }
+    var spot = point.above()
+    while cell_at(@wall, spot) is :mark(:left_wall)
+        and cell_at(@wall, spot.right()) is :mark(:right_wall) {
+      @shafts.extend([spot, spot.right()])
+      spot = spot.above()
     }
   }
 }
 
-// The columns in the next row where this side could go on, from a mark of its own or from a ledge.
-fn Tracer.steps_down(self, side: Side, y: Int, x: Int) -> List<Int> {
-  cell = @wall.at(y, x)
-  inward = x + side.inward
-  if joins_right(@wall, y, min(x, inward)) {
-    return if @shafts.has((y, x)) { [x] } else { [] }
+// The cells in the next row where this side could go on, from a mark of its own or from a ledge.
+fn Tracer.steps_down(self, side: Side, spot: Spot) -> List<Spot> {
+  below = spot.below()
+  if joins_inward(@wall, spot, side) {
+    return if @shafts.has(spot) { [below] } else { [] }
   }
 
-  if @tags.has((y, x)) { return [] }
-  if is_floor(cell) {
-    return [inward].filter(column => side_of(@wall.at(y + 1, column)) == side)
+  if is_floor(@wall, spot) and not @tags.has(spot) {
+    return [below.inward(side)].filter(next => side_at(@wall, next) == side)
   }
 
-  if side_of(cell) != side { return [] }
-  if @tags.has((y + 1, x)) and not @passing.has((y, x)) { return [x] }
-  [x - 1, x, x + 1].filter(column => side_of(@wall.at(y + 1, column)) == side)
+  if side_at(@wall, spot) != side { return [] }
+  if @tags.has(below) and not @passing.has(spot) { return [below] }
+  [below.left(), below, below.right()].filter(next => side_at(@wall, next) == side)
 }
 
 // The side that stands over a tag's digit and could take it.
-fn Tracer.side_over_tag(self, y: Int, x: Int) -> Side? {
-  side = try side_of(@wall.at(y - 1, x))
-  if joins_right(@wall, y - 1, min(x, x + side.inward)) { none } else { side }
+fn Tracer.side_over_tag(self, digit: Spot) -> Side? {
+  side = try side_at(@wall, digit.above())
+  if joins_inward(@wall, digit.above(), side) { none } else { side }
 }
 
-// The sides that stand over the tag that begins here, each with its column.
-fn Tracer.sides_over(self, y: Int, start: Int) -> List<(Side, Int)> {
-  var sides = List<(Side, Int)>(), x = start
-  while @tags.has((y, x)) {
-    if @side_over_tag(y, x) is some(side) { sides.push((side, x)) }
-    x += 1
+// The sides that stand over the tag that begins here.
+fn Tracer.sides_over(self, start: Spot) -> List<(Side, Spot)> {
+  var sides = List<(Side, Spot)>(), digit = start
+  while @tags.has(digit) {
+    if @side_over_tag(digit) is some(side) { sides.push((side, digit.above())) }
+    digit = digit.right()
   }
 
   sides
@@ -158,60 +171,61 @@ fn Tracer.sides_over(self, y: Int, start: Int) -> List<(Side, Int)> {
 
 // A long number may run on under another edge's side. If that side can go on down, it does.
 fn Tracer.find_passing_sides(edit self) {
-  for (y, start), _ in copy @numbers {
-    sides = @sides_over(y, start)
+  for start, _ in copy @numbers {
+    sides = @sides_over(start)
     if sides.size < 2 { continue }
-    for (side, x) in sides {
-      if side_of(@wall.at(y, x + side.inward)) == side { @passing.add((y - 1, x)) }
+    for (side, spot) in sides {
+      if side_at(@wall, spot.below().inward(side)) == side { @passing.add(spot) }
     }
   }
 }
 
 // A fork is refused, since nothing in the drawing says for sure which branch goes on.
-fn Tracer.step_down(edit self, spot: Spot, column: Int) {
-  (y, x) = spot
-  if @reached.has((y + 1, column)) { fail EdgeError.fork(@wall.place(y, x)) }
-  @reached.add((y + 1, column))
-  @join((y, x), (y + 1, column))
+fn Tracer.step_down(edit self, spot: Spot, next: Spot) {
+  if @reached.has(next) { fail EdgeError.fork(place_of(@wall, spot)) }
+  @reached.add(next)
+  @join(spot, next)
 }
 
 // A floor that ends just above a side isn't always its ledge. It may run up against a side that
 // passes straight down, or break off with no fill beside it. Those two are settled later.
 fn Tracer.join_to_next_row(edit self, side: Side, y: Size) {
   for x in 0..@wall.rows[y].cells.size {
-    for branch, column in @steps_down(side, y, x) {
-      if branch > 0 { fail EdgeError.fork(@wall.place(y, x)) }
-      if is_floor(@wall.at(y, x)) and @steps_down(side, y, column).has(column) {
-        @cut_floors.push(((y, x), column))
-      } else if @wall.at(y, column) is not :soil(_) and @number_in_floor(side, y, x) is some(pit) {
-        @broken_floors.push(BrokenFloor { end: (y, x), column, pit })
+    spot = Spot { y, x }
+    for branch, next in @steps_down(side, spot) {
+      if branch > 0 { fail EdgeError.fork(place_of(@wall, spot)) }
+      if is_floor(@wall, spot) and @steps_down(side, next.above()).has(next) {
+        @cut_floors.push((spot, next))
+      } else if cell_at(@wall, next.above()) is not :soil(_)
+          and @number_in_floor(side, spot) is some(pit) {
+        @broken_floors.push(BrokenFloor { end: spot, side_below: next, pit })
       } else {
-        @step_down((y, x), column)
+        @step_down(spot, next)
       }
     }
   }
 }
 
 // The nearest number that's written in the floor, if any, that ends here above a side.
-fn Tracer.number_in_floor(self, side: Side, y: Size, end: Size) -> Int? {
-  var x: Int = end
-  while is_floor(@wall.at(y, x)) {
-    if @numbers.get((y, x)) is some(number) { return number }
-    x -= side.inward
+fn Tracer.number_in_floor(self, side: Side, end: Spot) -> Int? {
+  var spot = end
+  while is_floor(@wall, spot) {
+    if @numbers.get(spot) is some(number) { return number }
+    spot = spot.outward(side)
   }
 
   none
 }
 
 // The row and pit of each line's lowest number, counting one under a point that isn't joined yet.
-fn Tracer.lowest_numbers(edit self) -> Map<Size, (Size, Int)> {
-  var lowest = Map<Size, (Size, Int)>()
-  for (y, start), number in copy @numbers {
-    lowest[@line_at((y, start))] = (y, number)
-    var x: Int = start
-    while @tags.has((y, x)) {
-      if @points.has((y - 1, x)) { lowest[@line_at((y - 1, x))] = (y, number) }
-      x += 1
+fn Tracer.lowest_numbers(edit self) -> Map<Size, (Int, Int)> {
+  var lowest = Map<Size, (Int, Int)>()
+  for start, number in copy @numbers {
+    lowest[@line_at(start)] = (start.y, number)
+    var digit = start
+    while @tags.has(digit) {
+      if @points.has(digit.above()) { lowest[@line_at(digit.above())] = (start.y, number) }
+      digit = digit.right()
     }
   }
 
@@ -224,37 +238,36 @@ fn Tracer.join_broken_floors(edit self) {
   lowest_numbers = @lowest_numbers()
   var ledges = List<BrokenFloor>()
   for floor in copy @broken_floors {
-    y = floor.end.0
-    lowest = lowest_numbers.get(@line_at((y + 1, floor.column)))
-    if lowest is some((row, pit)) and row > y and pit != floor.pit { continue }
+    lowest = lowest_numbers.get(@line_at(floor.side_below))
+    if lowest is some((row, pit)) and row > floor.end.y and pit != floor.pit { continue }
     ledges.push(floor)
   }
 
-  for ledge in ledges { @step_down(ledge.end, ledge.column) }
+  for ledge in ledges { @step_down(ledge.end, ledge.side_below) }
 }
 
 // The line that could take a tag's digit from the row above. If that's a side that could also go on
 // past the tag, it's the line that the side would go on to.
-fn Tracer.line_over_tag(edit self, y: Int, x: Int) -> Size? {
-  if @points.has((y - 1, x)) { return @line_at((y - 1, x)) }
-  side = try @side_over_tag(y, x)
-  onward = x + side.inward
-  @line_at(if side_of(@wall.at(y, onward)) == side { (y, onward) } else { (y - 1, x) })
+fn Tracer.line_over_tag(edit self, digit: Spot) -> Size? {
+  if @points.has(digit.above()) { return @line_at(digit.above()) }
+  side = try @side_over_tag(digit)
+  onward = digit.inward(side)
+  @line_at(if side_at(@wall, onward) == side { onward } else { digit.above() })
 }
 
 // A number that's under a pointed cut and another edge too might be the other pit's.
 fn Tracer.check_shared_tags(edit self) {
   var pointed_lines = Set<Size>()
   for spot in copy @points { pointed_lines.add(@line_at(spot)) }
-  for (y, start), _ in copy @numbers {
-    var lines = Set<Size>(), x: Int = start
-    while @tags.has((y, x)) {
-      if @line_over_tag(y, x) is some(line) { lines.add(line) }
-      x += 1
+  for start, _ in copy @numbers {
+    var lines = Set<Size>(), digit = start
+    while @tags.has(digit) {
+      if @line_over_tag(digit) is some(line) { lines.add(line) }
+      digit = digit.right()
     }
 
     if lines.size > 1 and lines.any(line => pointed_lines.has(line)) {
-      fail EdgeError.shared_number(@wall.place(y, start))
+      fail EdgeError.shared_number(place_of(@wall, start))
     }
   }
 }
@@ -262,8 +275,8 @@ fn Tracer.check_shared_tags(edit self) {
 // This comes after the sides are traced, since joining a shared number would hide that it's shared.
 fn Tracer.number_points(edit self) {
   @check_shared_tags()
-  for (y, x) in copy @points {
-    if @tags.has((y + 1, x)) { @join((y, x), (y + 1, x)) }
+  for point in copy @points {
+    if @tags.has(point.below()) { @join(point, point.below()) }
   }
 }
 
@@ -271,9 +284,9 @@ fn Tracer.number_points(edit self) {
 // be that floor's own side, and the floor a ledge.
 fn Tracer.check_cut_floors(edit self) {
   lowest_numbers = @lowest_numbers()
-  for ((y, x), column) in copy @cut_floors {
-    if lowest_numbers.get(@line_at((y + 1, column))) is some((row, _)) and row <= y {
-      fail EdgeError.fork(@wall.place(y, x))
+  for (end, side_below) in copy @cut_floors {
+    if lowest_numbers.get(@line_at(side_below)) is some((row, _)) and row <= end.y {
+      fail EdgeError.fork(place_of(@wall, end))
     }
   }
 }
@@ -281,20 +294,22 @@ fn Tracer.check_cut_floors(edit self) {
 // The pit that each numbered line belongs to.
 fn Tracer.pits_by_line(edit self) -> Map<Size, Int> {
   var pits = Map<Size, Int>()
-  for (y, x), number in copy @numbers {
-    pit = pits.get_or_insert(@line_at((y, x)), number)
-    if pit != number { fail EdgeError.two_numbers(@wall.place(y, x), pit, number) }
+  for start, number in copy @numbers {
+    pit = pits.get_or_insert(@line_at(start), number)
+    if pit != number {
+      fail EdgeError.two_numbers(place_of(@wall, start), pit, number)
+    }
   }
 
   pits
 }
 
-// The next side that's met in going from this one into its pit, and its column.
-fn next_side_inward(wall: Drawing, side: Side, y: Int, start: Int) -> (Side, Int)? {
-  var x = start + side.inward
-  while 0 <= x < wall.rows[y].cells.size {
-    if side_of(wall.at(y, x)) is some(next) { return (next, x) }
-    x += side.inward
+// The next side that's met in going from this one into its pit.
+fn next_side_inward(wall: Drawing, side: Side, start: Spot) -> (Side, Spot)? {
+  var spot = start.inward(side)
+  while 0 <= spot.x < wall.rows[spot.y].cells.size {
+    if side_at(wall, spot) is some(next) { return (next, spot) }
+    spot = spot.inward(side)
   }
 
   none
@@ -303,14 +318,14 @@ fn next_side_inward(wall: Drawing, side: Side, y: Int, start: Int) -> (Side, Int
 // Sides that end on one number have to be one pit's. Going into a pit, the next side is either its
 // own far side or the near side of a later pit, so anything else shows that they aren't.
 fn Tracer.check_shared_sides(edit self, pits: Map<Size, Int>) {
-  for (y, start), number in copy @numbers {
-    ending = @sides_over(y, start).filter(((_, x)) => not @passing.has((y - 1, x)))
+  for start, number in copy @numbers {
+    ending = @sides_over(start).filter(((_, spot)) => not @passing.has(spot))
     if ending.size < 2 { continue }
-    for (side, x) in ending {
-      (next, column) = next_side_inward(@wall, side, y - 1, x) else continue
-      next_pit = pits.get(@line_at((y - 1, column))) else continue
+    for (side, spot) in ending {
+      (next, next_spot) = next_side_inward(@wall, side, spot) else continue
+      next_pit = pits.get(@line_at(next_spot)) else continue
       if (next_pit == number) != (next != side) {
-        fail EdgeError.number_of_two_pits(@wall.place(y, start))
+        fail EdgeError.number_of_two_pits(place_of(@wall, start))
       }
     }
   }
@@ -319,12 +334,12 @@ fn Tracer.check_shared_sides(edit self, pits: Map<Size, Int>) {
 // A number with one side over it may be all that's left of a floor. So that side mustn't be able to
 // go on down as another pit's, which it can unless that pit's edge comes down from another mark.
 fn Tracer.check_lone_sides(edit self, pits: Map<Size, Int>) {
-  for (y, start), number in copy @numbers {
-    [(side, x)] = @sides_over(y, start) else continue
-    onward = x + side.inward
-    if side_of(@wall.at(y, onward)) != side or @reached.has((y, onward)) { continue }
-    if pits.get(@line_at((y, onward))) is some(pit) and pit != number {
-      fail EdgeError.side_of_two_pits(@wall.place(y, start))
+  for start, number in copy @numbers {
+    [(side, spot)] = @sides_over(start) else continue
+    onward = spot.below().inward(side)
+    if side_at(@wall, onward) != side or @reached.has(onward) { continue }
+    if pits.get(@line_at(onward)) is some(pit) and pit != number {
+      fail EdgeError.side_of_two_pits(place_of(@wall, start))
     }
   }
 }
@@ -348,21 +363,24 @@ pub fn trace_edges(wall: Drawing) -> Map<Spot, Edge> {
   var edges = Map<Spot, Edge>(), drawn_lines = Set<Size>()
   for y, row in wall.rows {
     for x, cell in row.cells {
+      spot = Spot { y, x }
       mark = match cell {
         :mark(drawn) => drawn
-        :digit(_) if not tracer.tags.has((y, x)) => Mark.floor
+        :digit(_) if not tracer.tags.has(spot) => Mark.floor
         else => continue
       }
 
-      line = tracer.line_at((y, x))
+      line = tracer.line_at(spot)
       pit = pits.get(line) else fail EdgeError.no_number(wall.place(y, x))
-      edges[(y, x)] = Edge { pit, mark }
+      edges[spot] = Edge { pit, mark }
       drawn_lines.add(line)
     }
   }
 
-  for (y, x), _ in copy tracer.numbers {
-    if not drawn_lines.has(tracer.line_at((y, x))) { fail EdgeError.stray_number(wall.place(y, x)) }
+  for start, _ in copy tracer.numbers {
+    if not drawn_lines.has(tracer.line_at(start)) {
+      fail EdgeError.stray_number(place_of(wall, start))
+    }
   }
 
   edges

@@ -3,7 +3,8 @@ fn traced(rows: [Str]) -> List<Text> {
   wall = Drawing.read("{rows.join("\n")}\nZ")
   edges = trace_edges(wall)
   List.filled_by(rows.size, y => {
-    List.filled_by(rows[y].size, x => edges.get((y, x)).map(edge => "{edge.pit}") else ".").join("")
+    row = List.filled_by(rows[y].size, x => edges.get(Spot { y, x }).map(edge => "{edge.pit}"))
+    row.map(pit => pit else ".").join("")
   })
 }
 

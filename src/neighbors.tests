@@ -1,6 +1,6 @@
 // Draws one cut next to another in every position, however crowded their numbers are.
 import ./drawing { Drawing }
-import ./edges { EdgeError, trace_edges }
+import ./edges { EdgeError, Spot, trace_edges }
 
 // # is a digit of the cut's number.
 const pointed_cuts: List<List<Text>> = [
@@ -22,15 +22,15 @@ const other_cuts: List<List<Text>> = [
   [` \   / `, `### ###`],
 ]
 
-// A character of a cut, at its row and column.
-type Ink = Map<(Int, Int), Char>
+// The characters of a cut.
+type Ink = Map<Spot, Char>
 
 fn ink_of(cut: [Text], digit: Char, top: Int, left: Int) -> Ink {
   var ink = Ink()
   for y, row in cut {
     for x, character in row.char_list() {
       if character != ' ' {
-        ink[(top + y, left + x)] = if character == '#' { digit } else { character }
+        ink[Spot { y: top + y, x: left + x }] = if character == '#' { digit } else { character }
       }
     }
   }
@@ -40,7 +40,8 @@ fn ink_of(cut: [Text], digit: Char, top: Int, left: Int) -> Ink {
 
 fn wall_text(first: Ink, second: Ink) -> Text {
   rows = List.filled_by(10, y => {
-    List.filled_by(20, x => "{first.get((y, x)) else second.get((y, x)) else 'A'}").join("")
+    spots = List.filled_by(20, x => Spot { y, x })
+    spots.map(spot => "{first.get(spot) else second.get(spot) else 'A'}").join("")
   })
 
   rows.join("\n")
@@ -50,16 +51,16 @@ fn wall_text(first: Ink, second: Ink) -> Text {
 fn are_apart(first: Ink, second: Ink, gap: Int) -> Bool {
   first.all(
     (spot, _) => second.all(
-      (other, _) => max((spot.0 - other.0).abs(), (spot.1 - other.1).abs()) > gap
+      (other, _) => max((spot.y - other.y).abs(), (spot.x - other.x).abs()) > gap
     )
   )
 }
 
 // A cut with no floor has its number twice, so this reads only the first.
 fn number_in(ink: Ink) -> Int? {
-  (y, start) = try ink.keys().first_where(spot => ink[spot].is_digit())
+  Spot { y, x } = try ink.keys().first_where(spot => ink[spot].is_digit())
   var digits = ""
-  while ink.get((y, start + digits.size)) is some(digit) and digit.is_digit() {
+  while ink.get(Spot { y, x: x + digits.size }) is some(digit) and digit.is_digit() {
     digits.push_char(digit)
   }
 

@@ -4,7 +4,7 @@ import random
 import unicode
 import ./contacts { Contacts, Link, Unit }
 import ./drawing { Drawing, Place }
-import ./edges { EdgeError, trace_edges }
+import ./edges { EdgeError, Spot, trace_edges }
 import ./model { Century, Model }
 
 const width = 30
@@ -386,7 +386,8 @@ fn older_units(links: [Link], unit: Unit) -> Set<Unit> {
 fn Site.misreading(self) -> Text? {
   wall = Drawing.read(@text())
   edges = trace_edges(wall)
-  for (y, x), edge in edges {
+  for spot, edge in edges {
+    Spot { y, x } = spot
     if @history[@cells[y][x].event] != :pit(edge.pit) { return "the wrong pit at {(y, x)}" }
   }
 
@@ -414,7 +415,8 @@ fn Site.misreading(self) -> Text? {
   }
 
   // A floor shows both what's over it and what's under it, and so does a side for left and right.
-  for (y, x), edge in edges {
+  for spot, edge in edges {
+    Spot { y, x } = spot
     neighbors: [(Int, Int); 2] = if edge.mark == :floor {
       [(y - 1, x), (y + 1, x)]
     } else {
