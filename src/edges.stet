@@ -24,8 +24,8 @@ pub type EdgeError =
   | no_number(Place)
   | fork(Place)
   | two_numbers(Place, Int, Int)
-  | shared_number(Place)
-  | number_of_two_pits(Place)
+  | number_under_point_and_other_edge(Place)
+  | number_under_sides_of_two_pits(Place)
   | side_of_two_pits(Place)
   | stray_number(Place)
   | number_too_large(Place)
@@ -36,9 +36,9 @@ pub fn EdgeError.message(self) -> Text {
     :fork(place) => "{place}: the edge forks below here, so leave a gap in the older pit's edge"
     :two_numbers(place, first, second) =>
       "{place}: pit {second}'s edge runs into pit {first}'s, so leave a gap in the older one"
-    :shared_number(place) =>
+    :number_under_point_and_other_edge(place) =>
       "{place}: this number is under both a pointed cut and another edge, so give each its own"
-    :number_of_two_pits(place) =>
+    :number_under_sides_of_two_pits(place) =>
       "{place}: this number is under the sides of two pits, so give each its own"
     :side_of_two_pits(place) =>
       "{place}: the side over this number may be another pit's, so put a _ beside the number if "
@@ -70,6 +70,31 @@ fn is_point(wall: Drawing, spot: Spot) -> Bool {
   side_at(wall, spot) is some(side) and side_at(wall, spot.inward(side)) == side.opposite()
 }
 
+// A side that stands over a tag, and isn't part of a point or joined to a floor. `onward` is the
+// mark beside the tag where it could go on down instead of ending there.
+data SideOverTag { spot: Spot, side: Side, onward: Spot? }
+
+fn side_over_tag(wall: Drawing, spot: Spot) -> SideOverTag? {
+  side = try side_at(wall, spot)
+  if joins_inward(wall, spot, side) { return none }
+  next = spot.below().inward(side)
+  SideOverTag { spot, side, onward: if side_at(wall, next) == side { next } else { none } }
+}
+
+// A pit's number, which is either part of a floor or a tag. A tag stands apart, and names the marks
+// that are over its digits. A number in a floor names none of those, so its lists are empty.
+data Number {
+  start: Spot,
+  pit: Int,
+  points_over: List<Spot> = [],
+  sides_over: List<SideOverTag> = [],
+}
+
+// A long number may run on under another edge's side. If that side can go on down, it does.
+fn Number.is_passed_by(self, over: SideOverTag) -> Bool {
+  @sides_over.size > 1 and over.onward is not none
+}
+
 // The end of a pit's numbered floor, which breaks off just above a side.
 data BrokenFloor { end: Spot, side_below: Spot, pit: Int }
 
@@ -77,7 +102,7 @@ type Tracer {
   wall: read Drawing,
   ids: Map<Spot, Size> = Map(),  // of each mark and digit, for `lines`
   lines: UnionFind = UnionFind.new(),
-  numbers: Map<Spot, Int> = Map(),      // by the spots of their first digits
+  numbers: Map<Spot, Number> = Map(),   // by the spots of their first digits
   cut_floors: List<(Spot, Spot)> = [],  // each with the side that's below its end
   tags: Set<Spot> = Set(),              // the digits of the numbers that aren't part of a floor
   points: Set<Spot> = Set(),            // both marks of each point
@@ -100,11 +125,23 @@ fn Tracer.read_number(edit self, start: Spot) {
     end = end.right()
   }
 
-  number = digits.to_int() else fail EdgeError.number_too_large(place_of(@wall, start))
-  @numbers[start] = number
-  if not joins_inward(@wall, start, :right) and not joins_inward(@wall, end.left(), :left) {
-    for x in start.x..end.x { @tags.add(Spot { y: start.y, x }) }
+  pit = digits.to_int() else fail EdgeError.number_too_large(place_of(@wall, start))
+  var number = Number { start, pit }
+  is_in_floor = joins_inward(@wall, start, :right) or joins_inward(@wall, end.left(), :left)
+  if not is_in_floor {
+    for x in start.x..end.x {
+      digit = Spot { y: start.y, x }
+      @tags.add(digit)
+      if is_point(@wall, digit.above()) { number.points_over.push(digit.above()) }
+      if side_over_tag(@wall, digit.above()) is some(over) { number.sides_over.push(over) }
+    }
   }
+
+  for over in number.sides_over {
+    if number.is_passed_by(over) { @passing.add(over.spot) }
+  }
+
+  @numbers[start] = number
 }
 
 fn Tracer.join_along_row(edit self, y: Size) {
@@ -152,34 +189,6 @@ fn Tracer.steps_down(self, side: Side, spot: Spot) -> List<Spot> {
   [below.left(), below, below.right()].filter(next => side_at(@wall, next) == side)
 }
 
-// The side that stands over a tag's digit and could take it.
-fn Tracer.side_over_tag(self, digit: Spot) -> Side? {
-  side = try side_at(@wall, digit.above())
-  if joins_inward(@wall, digit.above(), side) { none } else { side }
-}
-
-// The sides that stand over the tag that begins here.
-fn Tracer.sides_over(self, start: Spot) -> List<(Side, Spot)> {
-  var sides = List<(Side, Spot)>(), digit = start
-  while @tags.has(digit) {
-    if @side_over_tag(digit) is some(side) { sides.push((side, digit.above())) }
-    digit = digit.right()
-  }
-
-  sides
-}
-
-// A long number may run on under another edge's side. If that side can go on down, it does.
-fn Tracer.find_passing_sides(edit self) {
-  for start, _ in copy @numbers {
-    sides = @sides_over(start)
-    if sides.size < 2 { continue }
-    for (side, spot) in sides {
-      if side_at(@wall, spot.below().inward(side)) == side { @passing.add(spot) }
-    }
-  }
-}
-
 // A fork is refused, since nothing in the drawing says for sure which branch goes on.
 fn Tracer.step_down(edit self, spot: Spot, next: Spot) {
   if @reached.has(next) { fail EdgeError.fork(place_of(@wall, spot)) }
@@ -210,7 +219,7 @@ fn Tracer.join_to_next_row(edit self, side: Side, y: Size) {
 fn Tracer.number_in_floor(self, side: Side, end: Spot) -> Int? {
   var spot = end
   while is_floor(@wall, spot) {
-    if @numbers.get(spot) is some(number) { return number }
+    if @numbers.get(spot) is some(number) { return number.pit }
     spot = spot.outward(side)
   }
 
@@ -220,13 +229,9 @@ fn Tracer.number_in_floor(self, side: Side, end: Spot) -> Int? {
 // The row and pit of each line's lowest number, counting one under a point that isn't joined yet.
 fn Tracer.lowest_numbers(edit self) -> Map<Size, (Int, Int)> {
   var lowest = Map<Size, (Int, Int)>()
-  for start, number in copy @numbers {
-    lowest[@line_at(start)] = (start.y, number)
-    var digit = start
-    while @tags.has(digit) {
-      if @points.has(digit.above()) { lowest[@line_at(digit.above())] = (start.y, number) }
-      digit = digit.right()
-    }
+  for _, number in copy @numbers {
+    lowest[@line_at(number.start)] = (number.start.y, number.pit)
+    for point in number.points_over { lowest[@line_at(point)] = (number.start.y, number.pit) }
   }
 
   lowest
@@ -246,28 +251,17 @@ fn Tracer.join_broken_floors(edit self) {
   for ledge in ledges { @step_down(ledge.end, ledge.side_below) }
 }
 
-// The line that could take a tag's digit from the row above. If that's a side that could also go on
-// past the tag, it's the line that the side would go on to.
-fn Tracer.line_over_tag(edit self, digit: Spot) -> Size? {
-  if @points.has(digit.above()) { return @line_at(digit.above()) }
-  side = try @side_over_tag(digit)
-  onward = digit.inward(side)
-  @line_at(if side_at(@wall, onward) == side { onward } else { digit.above() })
-}
-
-// A number that's under a pointed cut and another edge too might be the other pit's.
+// A number that's under a pointed cut and another edge too might be the other pit's. A side that
+// could go on past the number counts as the line that it would go on to.
 fn Tracer.check_shared_tags(edit self) {
   var pointed_lines = Set<Size>()
   for spot in copy @points { pointed_lines.add(@line_at(spot)) }
-  for start, _ in copy @numbers {
-    var lines = Set<Size>(), digit = start
-    while @tags.has(digit) {
-      if @line_over_tag(digit) is some(line) { lines.add(line) }
-      digit = digit.right()
-    }
-
+  for start, number in copy @numbers {
+    var lines = Set<Size>()
+    for point in number.points_over { lines.add(@line_at(point)) }
+    for over in number.sides_over { lines.add(@line_at(over.onward else over.spot)) }
     if lines.size > 1 and lines.any(line => pointed_lines.has(line)) {
-      fail EdgeError.shared_number(place_of(@wall, start))
+      fail EdgeError.number_under_point_and_other_edge(place_of(@wall, start))
     }
   }
 }
@@ -295,9 +289,9 @@ fn Tracer.check_cut_floors(edit self) {
 fn Tracer.pits_by_line(edit self) -> Map<Size, Int> {
   var pits = Map<Size, Int>()
   for start, number in copy @numbers {
-    pit = pits.get_or_insert(@line_at(start), number)
-    if pit != number {
-      fail EdgeError.two_numbers(place_of(@wall, start), pit, number)
+    pit = pits.get_or_insert(@line_at(start), number.pit)
+    if pit != number.pit {
+      fail EdgeError.two_numbers(place_of(@wall, start), pit, number.pit)
     }
   }
 
@@ -319,13 +313,15 @@ fn next_side_inward(wall: Drawing, side: Side, start: Spot) -> (Side, Spot)? {
 // own far side or the near side of a later pit, so anything else shows that they aren't.
 fn Tracer.check_shared_sides(edit self, pits: Map<Size, Int>) {
   for start, number in copy @numbers {
-    ending = @sides_over(start).filter(((_, spot)) => not @passing.has(spot))
+    ending = number.sides_over.filter(over => not number.is_passed_by(over))
     if ending.size < 2 { continue }
-    for (side, spot) in ending {
-      (next, next_spot) = next_side_inward(@wall, side, spot) else continue
+    for over in ending {
+      (next_side, next_spot) = next_side_inward(@wall, over.side, over.spot) else continue
       next_pit = pits.get(@line_at(next_spot)) else continue
-      if (next_pit == number) != (next != side) {
-        fail EdgeError.number_of_two_pits(place_of(@wall, start))
+      is_own_far_side = next_pit == number.pit and next_side == over.side.opposite()
+      is_later_near_side = next_pit != number.pit and next_side == over.side
+      if not is_own_far_side and not is_later_near_side {
+        fail EdgeError.number_under_sides_of_two_pits(place_of(@wall, start))
       }
     }
   }
@@ -335,10 +331,10 @@ fn Tracer.check_shared_sides(edit self, pits: Map<Size, Int>) {
 // go on down as another pit's, which it can unless that pit's edge comes down from another mark.
 fn Tracer.check_lone_sides(edit self, pits: Map<Size, Int>) {
   for start, number in copy @numbers {
-    [(side, spot)] = @sides_over(start) else continue
-    onward = spot.below().inward(side)
-    if side_at(@wall, onward) != side or @reached.has(onward) { continue }
-    if pits.get(@line_at(onward)) is some(pit) and pit != number {
+    [over] = number.sides_over else continue
+    onward = over.onward else continue
+    if @reached.has(onward) { continue }
+    if pits.get(@line_at(onward)) is some(pit) and pit != number.pit {
       fail EdgeError.side_of_two_pits(place_of(@wall, start))
     }
   }
@@ -349,7 +345,6 @@ pub fn trace_edges(wall: Drawing) -> Map<Spot, Edge> {
   var tracer = Tracer { wall }
   for y in 0..wall.rows.size { tracer.join_along_row(y) }
   tracer.find_shafts()
-  tracer.find_passing_sides()
   for y in 0..wall.rows.size {
     for side in Side.all { tracer.join_to_next_row(side, y) }
   }

@@ -496,7 +496,8 @@ fn Site.may_be_refused(self, error: EdgeError) -> Bool {
     :fork(_) | :no_number(_) => not @style.has_gaps and @is_tangled()
     :two_numbers(place, _, _) =>
       has_doubt or (not @style.has_gaps and (@is_tangled() or @bare_numbers.has(place)))
-    :shared_number(place) | :number_of_two_pits(place) => @bare_numbers.has(place) or has_doubt
+    :number_under_point_and_other_edge(place) | :number_under_sides_of_two_pits(place) =>
+      @bare_numbers.has(place) or has_doubt
     :side_of_two_pits(place) => not @style.has_gaps and (@is_tangled() or @bare_numbers.has(place))
     :stray_number(place) if @bare_numbers.has(place) => true
     :stray_number(_) =>
