@@ -95,21 +95,25 @@ fn Number.is_passed_by(self, over: SideOverTag) -> Bool {
   @sides_over.size > 1 and over.onward is not none
 }
 
-// The end of a pit's numbered floor, which breaks off just above a side.
-data BrokenFloor { end: Spot, side_below: Spot, pit: Int }
+// A floor that ends just above a side is usually that side's ledge. These are the two exceptions.
+type Doubt =
+  | cut_off               // it runs up against a side that passes straight down
+  | broken_off(pit: Int)  // it has this number in it, and no soil beside its end
+
+// The end of such a floor. It's settled by the numbers on the side below, once that's been traced.
+data FloorEnd { spot: Spot, side_below: Spot, doubt: Doubt }
 
 type Tracer {
   wall: read Drawing,
   ids: Map<Spot, Size> = Map(),  // of each mark and digit, for `lines`
   lines: UnionFind = UnionFind.new(),
-  numbers: Map<Spot, Number> = Map(),   // by the spots of their first digits
-  cut_floors: List<(Spot, Spot)> = [],  // each with the side that's below its end
-  tags: Set<Spot> = Set(),              // the digits of the numbers that aren't part of a floor
-  points: Set<Spot> = Set(),            // both marks of each point
-  shafts: Set<Spot> = Set(),            // those of them that go on down: see `find_shafts`
-  passing: Set<Spot> = Set(),           // the sides that go on past another's number
-  reached: Set<Spot> = Set(),           // the sides that go on from a mark in the row above
-  broken_floors: List<BrokenFloor> = [],
+  numbers: Map<Spot, Number> = Map(),  // by the spots of their first digits
+  tags: Set<Spot> = Set(),             // the digits of the numbers that aren't part of a floor
+  points: Set<Spot> = Set(),           // both marks of each point
+  shafts: Set<Spot> = Set(),           // those of them that go on down: see `find_shafts`
+  passing: Set<Spot> = Set(),          // the sides that go on past another's number
+  reached: Set<Spot> = Set(),          // the sides that go on from a mark in the row above
+  floor_ends: List<FloorEnd> = [],
 }
 
 fn Tracer.id(edit self, spot: Spot) -> Size { @ids.get_or_insert(spot, @ids.size) }
@@ -196,21 +200,24 @@ fn Tracer.step_down(edit self, spot: Spot, next: Spot) {
   @join(spot, next)
 }
 
-// A floor that ends just above a side isn't always its ledge. It may run up against a side that
-// passes straight down, or break off with no fill beside it. Those two are settled later.
+// Why this cell may not lead on to the side below it, if it's the end of a floor.
+fn Tracer.doubt_about(self, side: Side, spot: Spot, side_below: Spot) -> Doubt? {
+  if not is_floor(@wall, spot) { return none }
+  beside = spot.inward(side)
+  if @steps_down(side, beside).has(side_below) { return :cut_off }
+  if cell_at(@wall, beside) is :soil(_) { return none }
+  :broken_off(try @number_in_floor(side, spot))
+}
+
 fn Tracer.join_to_next_row(edit self, side: Side, y: Size) {
   for x in 0..@wall.rows[y].cells.size {
     spot = Spot { y, x }
-    for branch, next in @steps_down(side, spot) {
-      if branch > 0 { fail EdgeError.fork(place_of(@wall, spot)) }
-      if is_floor(@wall, spot) and @steps_down(side, next.above()).has(next) {
-        @cut_floors.push((spot, next))
-      } else if cell_at(@wall, next.above()) is not :soil(_)
-          and @number_in_floor(side, spot) is some(pit) {
-        @broken_floors.push(BrokenFloor { end: spot, side_below: next, pit })
-      } else {
-        @step_down(spot, next)
-      }
+    steps = @steps_down(side, spot)
+    if steps.size > 1 { fail EdgeError.fork(place_of(@wall, spot)) }
+    next = steps.first() else continue
+    match @doubt_about(side, spot, next) {
+      some(doubt) => @floor_ends.push(FloorEnd { spot, side_below: next, doubt })
+      none => @step_down(spot, next)
     }
   }
 }
@@ -241,14 +248,15 @@ fn Tracer.lowest_numbers(edit self) -> Map<Size, (Int, Int)> {
 // further down. All are judged before any is joined, since a ledge's number isn't a side's own.
 fn Tracer.join_broken_floors(edit self) {
   lowest_numbers = @lowest_numbers()
-  var ledges = List<BrokenFloor>()
-  for floor in copy @broken_floors {
-    lowest = lowest_numbers.get(@line_at(floor.side_below))
-    if lowest is some((row, pit)) and row > floor.end.y and pit != floor.pit { continue }
-    ledges.push(floor)
+  var ledges = List<FloorEnd>()
+  for end in copy @floor_ends {
+    :broken_off(floor_pit) = end.doubt else continue
+    lowest = lowest_numbers.get(@line_at(end.side_below))
+    if lowest is some((row, pit)) and row > end.spot.y and pit != floor_pit { continue }
+    ledges.push(end)
   }
 
-  for ledge in ledges { @step_down(ledge.end, ledge.side_below) }
+  for ledge in ledges { @step_down(ledge.spot, ledge.side_below) }
 }
 
 // A number that's under a pointed cut and another edge too might be the other pit's. A side that
@@ -278,9 +286,10 @@ fn Tracer.number_points(edit self) {
 // be that floor's own side, and the floor a ledge.
 fn Tracer.check_cut_floors(edit self) {
   lowest_numbers = @lowest_numbers()
-  for (end, side_below) in copy @cut_floors {
-    if lowest_numbers.get(@line_at(side_below)) is some((row, _)) and row <= end.y {
-      fail EdgeError.fork(place_of(@wall, end))
+  for end in copy @floor_ends {
+    if end.doubt is not :cut_off { continue }
+    if lowest_numbers.get(@line_at(end.side_below)) is some((row, _)) and row <= end.spot.y {
+      fail EdgeError.fork(place_of(@wall, end.spot))
     }
   }
 }
