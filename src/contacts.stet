@@ -1,53 +1,9 @@
 // Finds the contacts in a drawing that put one unit after another.
 import ./drawing { Cell, Drawing, Mark, Place, Side }
 import ./edges { Edge, Spot, trace_edges }
+import ./stratigraphy { Evidence, Link, Unit }
 
 part proofs/contacts
-
-// A context from the site's sheet. `width` is how many digits its own row gives its number.
-pub data Context { number: u32, width: u8, is_cut: Bool }
-
-// Something that has a place in the sequence. A pit is the act of digging, apart from its fill.
-pub type Unit = deposit(Char) | pit(Int) | context(Context)
-
-pub fn Unit.label(self) -> Text {
-  match self {
-    :deposit(letter) => "{letter}"
-    :pit(number) => "pit {number}"
-    :context(context) => {
-      number = Int(context.number).zero_pad(context.width)
-      if context.is_cut { "cut {number}" } else { number }
-    }
-  }
-}
-
-pub fn Unit.is_cut(self) -> Bool {
-  match self {
-    :deposit(_) => false
-    :pit(_) => true
-    :context(context) => context.is_cut
-  }
-}
-
-pub data Link { later: Unit, older: Unit }
-
-pub type Source = drawing(Place) | sheet(line: Int)
-
-Source is Shown {
-  fn text(self) -> Text {
-    match self {
-      :drawing(place) => "{place}"
-      :sheet(line) => "line {line}"
-    }
-  }
-}
-
-// A link as a file gives it, before any of its letters or pits is joined into a context.
-pub data Evidence { link: Link, source: Source }
-
-pub fn Evidence.statement(self) -> Text {
-  "{@link.later.label()} is later than {@link.older.label()} at {@source}"
-}
 
 pub data Contacts {
   units: Set<Unit> = Set(),            // in reading order

@@ -1,8 +1,8 @@
 // Reads the registrar's list of finds, which is CSV.
 import unicode
-import ./contacts { Unit }
 import ./sheet { Sheet, context_number }
 import ./spreadsheet { RowError, each_row }
+import ./stratigraphy { Unit }
 import ./years { Year, read_year }
 
 // `unit` is the rank of the deposit that the object was found in.

@@ -1,7 +1,8 @@
 // Joins the drawing's contacts with the sheet of contexts, into one sequence.
-import ./contacts { Chain, Contacts, Evidence, Link, Unit }
+import ./contacts { Chain, Contacts }
 import ./sequence { Contradiction, Sequence }
 import ./sheet { Sheet }
+import ./stratigraphy { Evidence, Link, Unit }
 
 part proofs/joining
 

@@ -1,9 +1,10 @@
 // Compares the whole report with a slow model that's written from the spec's words.
-import ./contacts { Contacts, Context, Link, Unit }
+import ./contacts { Contacts }
 import ./drawing { Drawing }
 import ./finds { read_finds }
 import ./report
 import ./sequence { Contradiction, Sequence }
+import ./stratigraphy { Context, Link, Unit }
 
 pub type Century = Int where -3 <= it <= 3 and it != 0
 

@@ -1,7 +1,7 @@
 // Makes up a sheet of contexts for a modeled wall, and says from the ticket's words what follows.
 import random
-import ./contacts { Context, Link, Unit }
 import ./model { Century, Model, digits_of, name_of }
+import ./stratigraphy { Context, Link, Unit }
 
 data Record { context: Context, drawn: List<Unit> = [], after: List<Context> = [] }
 

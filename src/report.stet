@@ -1,9 +1,9 @@
 // Lays out the sequence and its dates as a table.
 import unicode
-import ./contacts { Unit }
 import ./dating { limiting_finds }
 import ./finds { Find }
 import ./sequence { Sequence }
+import ./stratigraphy { Unit }
 import ./years { year_text }
 
 const nothing = "-"

@@ -1,7 +1,8 @@
 // Puts the units of a wall in sequence, or finds that its contacts contradict each other.
 import graph
-import ./contacts { Chain, Contacts, Evidence, Link, Unit, chain_grows }
+import ./contacts { Chain, Contacts, chain_grows }
 import ./order { Order }
+import ./stratigraphy { Evidence, Link, Unit }
 
 part proofs/sequence
 

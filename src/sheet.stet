@@ -1,7 +1,7 @@
 // Reads the site's sheet of contexts, which is CSV.
 import unicode
-import ./contacts { Context, Link, Unit }
 import ./spreadsheet { RowError, each_row }
+import ./stratigraphy { Context, Link, Unit }
 
 const max_digits = 9
 

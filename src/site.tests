@@ -2,10 +2,11 @@
 import graph
 import random
 import unicode
-import ./contacts { Contacts, Link, Unit }
+import ./contacts { Contacts }
 import ./drawing { Drawing, Place }
 import ./edges { EdgeError, Spot, trace_edges }
 import ./model { Century, Model }
+import ./stratigraphy { Link, Unit }
 
 const width = 30
 const height = 12
