@@ -66,3 +66,34 @@ test refusal_of_row {
   " \n,\nA,coin,43"  => "accepted"
   "A,coin,10,000 BC" => "line 2: a row has a different number of cells than the header"
 }
+
+test "a pit is known only by its plain number, with or without the word pit" {
+  name = each("01", "pit 01", "2", "pit 2", "Pit 1", "pit  1", "pit +1", "pit", "cut 1", "AB", "")
+  expect refusal_of_row("{name},coin,43") == "line 2: the drawing has no deposit \"{name}\""
+}
+
+// The unit that a find under this name is put in if there's a sheet, or why it's refused.
+fn placing_with_sheet(name: Str) -> Text {
+  drawn = units + [:pit(0)]
+  listed = Sheet.read("context,type,drawn,after\n02,layer,A,\n007,cut,1,\n", Set.of(drawn))
+  joined = drawn.map(unit => listed.unit_for(unit))
+  found = read_finds("deposit,object,earliest\n{name},coin,43\n", joined, listed) catch e {
+    return e.complaint
+  }
+
+  joined[found[0].unit].label()
+}
+
+test placing_with_sheet {
+  "B"       => "B"
+  "A"       => "02"
+  "2"       => "02"
+  "0002"    => "02"
+  "0"       => "the sheet has no context 0"
+  "pit 0"   => "pit 0 is only a cut, so give the letter of the fill that held the find"
+  "pit 1"   => "cut 007 holds no finds, so give the letter or number of its fill"
+  "cut 007" => "cut 007 holds no finds, so give the letter or number of its fill"
+  "cut 7"   => `the drawing has no deposit "cut 7"`
+  "cut 02"  => `the drawing has no deposit "cut 02"`
+  "pit 01"  => `the drawing has no deposit "pit 01"`
+}
