@@ -42,7 +42,7 @@ fn read_text(path: Path?, file_name: Str) -> Text {
   bytes.into_text() else fail bad_input(file_name, "the file isn't UTF-8 text")
 }
 
-fn read_wall(file: cli.FileOrDash) -> (Contacts, Sequence) {
+fn read_wall_file(file: cli.FileOrDash) -> (Contacts, Sequence) {
   name = if file.file() is none { "standard input" } else { file.text() }
   text = read_text(file.path(), name)
   wall = Drawing.read(text) catch e { fail bad_input(name, e.message()) }
@@ -51,7 +51,7 @@ fn read_wall(file: cli.FileOrDash) -> (Contacts, Sequence) {
   (found, sequence)
 }
 
-fn read_sheet(file: cli.File, drawn: Contacts) -> (Sheet?, Sequence) {
+fn read_sheet_file(file: cli.File, drawn: Contacts) -> (Sheet?, Sequence) {
   name = file.text()
   text = read_text(file.path(), name)
   sheet = Sheet.read(text, drawn.units) catch e { fail bad_input(name, e.message()) }
@@ -62,27 +62,27 @@ fn read_sheet(file: cli.File, drawn: Contacts) -> (Sheet?, Sequence) {
   (sheet, sequence)
 }
 
-fn read_register(file: cli.File, sequence: Sequence, sheet: Sheet?) -> List<Find> {
+fn read_finds_file(file: cli.File, sequence: Sequence, sheet: Sheet?) -> List<Find> {
   text = read_text(file.path(), file.text())
   read_finds(text, sequence.units, sheet) catch e { fail bad_input(file.text(), e.message()) }
 }
 
 fn run(options: Options) {
   // The wall is put in sequence alone first, so that a loop of its own isn't blamed on the sheet.
-  (drawn, wall_sequence) = read_wall(options.wall)
+  (drawn, wall_sequence) = read_wall_file(options.wall)
   (sheet, sequence) = if options.contexts is some(file) {
-    read_sheet(file, drawn)
+    read_sheet_file(file, drawn)
   } else {
     (none, wall_sequence)
   }
 
-  register = if options.finds is some(file) {
-    read_register(file, sequence, sheet)
+  listed_finds = if options.finds is some(file) {
+    read_finds_file(file, sequence, sheet)
   } else {
     List<Find>()
   }
 
-  output = report.sequence_table(sequence, register, options.no_cuts)
+  output = report.sequence_table(sequence, listed_finds, options.no_cuts)
   io.with_stdout(print => print(output)) catch e {
     fail Failure { exit_code: write_failed_code, message: "the output is incomplete: {e.text()}" }
   }

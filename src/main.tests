@@ -338,7 +338,7 @@ fn expect_site_as_modeled(seed: u64, style: Style, finds: [(u8, Century)]) {
   dug = made_up_site(seed, style)
   expected = dug.model(finds)
   with_wall(dug.text(), () => {
-    write_file("finds", expected.register())
+    write_file("finds", expected.finds_csv())
     outcome = run_command("wall finds")
     if is_read_truly(seed, style) {
       expect outcome.exit_code == 0 and outcome.stderr == ""
@@ -523,7 +523,7 @@ test "a sheet with only a header changes no table" (
 ) with scenarios {
   dug = made_up_site(seed, style)
   with_sheet([dug.text()], [], () => {
-    write_file("finds", dug.model(finds).register())
+    write_file("finds", dug.model(finds).finds_csv())
     files = each("wall", "wall finds")
     expect run_command("{files} --contexts sheet") == run_command(files)
   })
@@ -623,7 +623,7 @@ fn is_sheet_accepted_as_modeled(seed: u64) -> Bool {
   expected = paperwork.model()
   write_file("wall", dug.text())
   write_file("sheet", paperwork.sheet())
-  write_file("finds", expected.register())
+  write_file("finds", expected.finds_csv())
 
   outcome = run_command("wall finds --contexts sheet")
   without_cuts = run_command("wall finds --contexts sheet --no-cuts")

@@ -8,8 +8,8 @@ import ./stratigraphy { Context, Link, Unit }
 
 pub type Century = Int where -3 <= it <= 3 and it != 0
 
-// `bag` tells apart finds of the same date, and `label` is the name that the register gives the
-// unit.
+// `bag` tells apart finds of the same date, and `label` is the name that the list of finds gives
+// the unit.
 data Pot { bag: Int, unit: Size, label: Text, century: Century }
 
 // A unit is known by its position in `units`.
@@ -72,7 +72,7 @@ fn date_text(century: Int) -> Text {
   if century < 0 { "{-century}00 BC" } else { "AD {century}00" }
 }
 
-pub fn Model.register(self) -> Text {
+pub fn Model.finds_csv(self) -> Text {
   lines = @pots.map(pot => "{pot.label},pot {pot.bag},{date_text(pot.century)}\n")
   "deposit,object,earliest\n{lines.join("")}"
 }
@@ -178,7 +178,7 @@ fn expect_as_modeled(columns: Columns, finds: [(u8, Century)]) {
   }
 
   model.bury(finds)
-  model.expect_table(report.sequence_table(sequence, read_finds(model.register(), sequence.units)))
+  model.expect_table(report.sequence_table(sequence, read_finds(model.finds_csv(), sequence.units)))
 }
 
 test "any wall of layers matches the model" (columns: Columns, finds: List<(u8, Century)>) {

@@ -52,7 +52,7 @@ fn oldest_first(contacts: Contacts) -> List<Unit> {
   }
 }
 
-fn ranks_of(units: [Unit]) -> Map<Unit, Size> {
+pub fn ranks_of(units: [Unit]) -> Map<Unit, Size> {
   claim every rank, unit in units { result.get(unit) == rank }
   claim every unit, rank in result { rank < units.size and units[rank] == unit }
 

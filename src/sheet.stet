@@ -1,7 +1,7 @@
 // Reads the site's sheet of contexts, which is CSV.
 import unicode
 import ./spreadsheet { RowError, each_row }
-import ./stratigraphy { Context, Link, Unit }
+import ./stratigraphy { Context, Link, Unit, deposit_named }
 
 const max_digits = 9
 
@@ -42,9 +42,13 @@ fn Problem.at(self, line: Int) -> RowError {
   RowError { line, complaint }
 }
 
-pub fn context_number(text: Str) -> u32? {
+fn context_number(text: Str) -> u32? {
   if text.size > max_digits { return none }
   u32(try text.parse_digits(10))
+}
+
+pub fn Sheet.context_numbered(self, digits: Str) -> Context? {
+  @entries.get(try context_number(digits))?.context
 }
 
 fn read_number(text: Str) -> u32 { context_number(text) else fail Problem.bad_number(text) }
@@ -62,8 +66,7 @@ fn read_context(number_text: Str, type_text: Str) -> Context {
 
 fn letter_or_pit(word: Str) -> Unit? {
   if word.parse_digits(10) is some(number) { return Unit.pit(number) }
-  [letter] = word.char_list() else return none
-  Unit.deposit(letter)
+  deposit_named(word)
 }
 
 fn Sheet.add_drawn(edit self, entry: Entry, word: Str, drawn: Set<Unit>) {

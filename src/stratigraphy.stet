@@ -7,6 +7,13 @@ pub data Context { number: u32, width: u8, is_cut: Bool }
 // Something that has a place in the sequence. A pit is the act of digging, apart from its fill.
 pub type Unit = deposit(Char) | pit(Int) | context(Context)
 
+// Any one character is taken for a letter, so the caller has to see whether it's drawn.
+pub fn deposit_named(word: Str) -> Unit? {
+  (letter, size) = try word.bytes.decode_char(0)
+  if size == word.size { Unit.deposit(letter) } else { none }
+}
+
+// How a unit is printed. Nothing is looked up by this.
 pub fn Unit.label(self) -> Text {
   match self {
     :deposit(letter) => "{letter}"
