@@ -19,3 +19,7 @@ test "the latest find wins, so an old one in a late deposit changes nothing" {
 test "a tie goes to the deposit's own find, and then to the first listed" {
   expect limits_in_diamond([(0, 43), (1, 43), (1, 43)])[..3] == [0, 1, 0]
 }
+
+test "a tie between two older deposits goes to the one that's linked first" {
+  expect limits_in_diamond([(2, 43), (1, 43)]) == [none, 1, 0, 1]
+}

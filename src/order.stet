@@ -2,7 +2,8 @@
 // unit always has the lower one, so the links can't form a loop.
 part proofs/order
 
-// `below[unit]` lists the units that `unit` has a link down to.
+// `below[unit]` lists the units that `unit` has a link down to. Their order in that list matters:
+// if finds in older units tie for its date, the one that comes by the earlier link is named.
 pub data Order { below: List<List<Size>> } where points_down(below)
 
 fn points_down(below: [List<Size>]) -> Bool {
@@ -23,6 +24,13 @@ pub spec fn Order.has_between(self, later: Int, older: Int) -> Bool {
   any middle in older + 1..later { @is_after(later, middle) and @is_after(middle, older) }
 }
 
+fn flag_all(edit flags: [Bool], units: [Size]) {
+  claim flags.size == (old flags).size
+  claim every other in 0..flags.size { flags[other] == ((old flags)[other] or units.has(other)) }
+
+  for unit in units { flags[unit] = true }
+}
+
 // Flags each unit that `unit` reaches by a chain of two or more links. It follows only the links
 // that were `kept` for the older units, since a sheet may give far more that are redundant.
 fn Order.indirectly_below(self, unit: Size, kept: [List<Size>]) -> List<Bool> {
@@ -32,7 +40,7 @@ fn Order.indirectly_below(self, unit: Size, kept: [List<Size>]) -> List<Bool> {
   claim every older in 0..unit { result[older] == @has_between(unit, older) }
 
   var is_direct = List.filled(unit, false), is_indirect = List.filled(unit, false)
-  for older in @below[unit] { is_direct[older] = true }
+  flag_all(edit is_direct, @below[unit])
 
   // Links only point down, so a unit's flags are final by the time that the sweep gets to it.
   for middle in reverse 0..unit {
@@ -47,22 +55,13 @@ fn Order.indirectly_below(self, unit: Size, kept: [List<Size>]) -> List<Bool> {
       prove is_direct[middle] == @below[unit].has(middle)
     }
 
-    if is_direct[middle] or is_indirect[middle] {
-      spec before = is_indirect
-      for done, older in kept[middle] {
-        invariant every other in 0..unit {
-          is_indirect[other] == (before[other] or kept[middle][..done].has(other))
-        }
-
-        is_indirect[older] = true
-      }
-    }
+    if is_indirect[middle] or is_direct[middle] { flag_all(edit is_indirect, kept[middle]) }
   }
 
   is_indirect
 }
 
-// Drops each link that a chain of other links implies.
+// Drops each link that a chain of other links implies. The rest stay in the order that they had.
 pub fn Order.without_redundant_links(self) -> Order {
   claim result.below.size == @below.size
 
@@ -98,6 +97,11 @@ pub spec fn Order.has_kept_between(self, is_kept: [Bool], later: Int, older: Int
 }
 
 // The kept units that are older than `unit`, with no other kept unit between.
+//
+// This sweeps down the ranks as `indirectly_below` does, but neither can stand in for the other.
+// That one only sifts a unit's own links, which keeps their order, and it counts any unit as coming
+// between. This one makes new links through the units that are left out, so it has to carry two
+// flags down: whether a unit is older at all, and whether a kept one is on the way to it.
 fn Order.nearest_kept(self, unit: Size, is_kept: [Bool]) -> List<Size> {
   require unit < @below.size, is_kept.size == @below.size
   claim lists_nearest(self, is_kept, unit, 0, result)
@@ -135,15 +139,9 @@ fn Order.nearest_kept(self, unit: Size, is_kept: [Bool]) -> List<Size> {
   nearest
 }
 
-fn flag_all(edit flags: [Bool], units: [Size]) {
-  claim flags.size == (old flags).size
-  claim every other in 0..flags.size { flags[other] == ((old flags)[other] or units.has(other)) }
-
-  for unit in units { flags[unit] = true }
-}
-
 // The order of just the kept units, without redundant links. Ranks don't change, so the other units
-// are still there, with no link to or from them.
+// are still there, with no link to or from them. Each unit's links are now in order of rank, so
+// dating by the result could name another find in a tie.
 pub fn Order.among(self, is_kept: [Bool]) -> Order {
   require is_kept.size == @below.size
   claim result.below.size == @below.size

@@ -10,6 +10,10 @@ test reduced {
   [[], [], [0, 1], [0, 1], []] => [[], [], [0, 1], [0, 1], []]
 }
 
+test "the links that are kept stay in the order that they had" {
+  expect reduced([[], [], [], [0], [2, 0, 3, 1]])[4] == [2, 3, 1]
+}
+
 fn links_without(left_out: [Size], take below: List<List<Size>>) -> List<List<Size>> {
   is_kept = List.filled_by(below.size, unit => not left_out.has(unit))
   Order { below }.among(is_kept).below.map(links => links.sorted())
