@@ -3,7 +3,9 @@ import random
 import server/scenarios { CommandResult, run_command, write_file }
 import ./model { Century }
 import ./paperwork { made_up_paperwork }
-import ./site { Style, is_read_truly, made_up_site }
+import ./site/checks { is_read_truly }
+import ./site/making { Style, made_up_site }
+import ./site/truth { model_of }
 
 fn with_wall(wall: Str, scene: fn()) {
   scenarios.run(main, autostart: false, files: [("wall", "{wall}")], scene)
@@ -336,7 +338,7 @@ test "a one-sided pit whose fill runs on into the ground that it cut is refused"
 
 fn expect_site_as_modeled(seed: u64, style: Style, finds: [(u8, Century)]) {
   dug = made_up_site(seed, style)
-  expected = dug.model(finds)
+  expected = model_of(dug, finds)
   with_wall(dug.text(), () => {
     write_file("finds", expected.finds_csv())
     outcome = run_command("wall finds")
@@ -523,7 +525,7 @@ test "a sheet with only a header changes no table" (
 ) with scenarios {
   dug = made_up_site(seed, style)
   with_sheet([dug.text()], [], () => {
-    write_file("finds", dug.model(finds).finds_csv())
+    write_file("finds", model_of(dug, finds).finds_csv())
     files = each("wall", "wall finds")
     expect run_command("{files} --contexts sheet") == run_command(files)
   })
@@ -619,7 +621,7 @@ fn is_sheet_accepted_as_modeled(seed: u64) -> Bool {
     has_split_deposits: true,
   })
 
-  var paperwork = made_up_paperwork(seed, dug.model([]))
+  var paperwork = made_up_paperwork(seed, model_of(dug, []))
   expected = paperwork.model()
   write_file("wall", dug.text())
   write_file("sheet", paperwork.sheet())

@@ -144,7 +144,7 @@ const gap = 6
 
 type Soil = Int where 0 <= it <= gap  // a position in `letters`
 
-// A wall of layers as columns, each from the top down. Walls with pits are made in site.tests.
+// A wall of layers as columns, each from the top down. Walls with pits are made in site/.
 type Columns = List<[Soil; 4]>
 
 fn letter_of(soil: Soil) -> Char { Char(letters[soil]) }

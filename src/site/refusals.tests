@@ -1,0 +1,77 @@
+// Says from a made-up site's history when its wall is unclear, so that it's fair to refuse it.
+import unicode
+import /src/edges { EdgeError }
+import ./making { Drawn, Overrun, Site }
+
+// A number is in doubt if the side over it ends there, or if either pit comes to a point.
+pub fn is_in_doubt(site: Site, overrun: Overrun) -> Bool {
+  Overrun { event, y, x } = overrun
+  other = site.event_at(y, x) else return false
+  marks = if site.has_one_of(`[\`, y, x) { `[\` } else { `]/` }
+  goes_on = [x - 1, x + 1].any(column => {
+    (site.shows(other, y + 1, column) and site.has_one_of(marks, y + 1, column))
+      or (site.shows(other, y, column) and site.has_one_of("_0123456789", y, column))
+  })
+
+  not goes_on or site.pointed_pits.has(event) or site.pointed_pits.has(other)
+}
+
+// A side mark that comes just below the end of another pit's floor.
+pub data Junction { y: Int, x: Int, has_numbered_floor: Bool }
+
+fn Site.junction_at(self, y: Int, x: Int) -> Junction? {
+  if y == 0 or not @has_one_of(`[\/]`, y, x) { return none }
+  outward = if @has_one_of(`[\`, y, x) { -1 } else { 1 }
+  var floor = List<Drawn>()
+  while @has_one_of("_0123456789", y - 1, x + outward * (floor.size + 1)) {
+    floor.push(@cells[y - 1][x + outward * (floor.size + 1)])
+  }
+
+  end = try floor.first()
+  if end.event == @cells[y][x].event or @shows(end.event, y - 1, x) { return none }
+  Junction { y, x, has_numbered_floor: floor.any(cell => cell.character.is_digit()) }
+}
+
+// It may be a ledge if soil lies over the side, or unless each has a number of its own.
+fn Site.looks_like_ledge(self, junction: Junction) -> Bool {
+  Junction { y, x, has_numbered_floor } = junction
+  unicode.is_letter(@cells[y - 1][x].character)
+    or not has_numbered_floor
+    or @number_rows[(y, x)] < y
+}
+
+pub fn junctions(site: Site) -> List<Junction> {
+  site.number_rows.keys().filter_map(((y, x)) => site.junction_at(y, x))
+}
+
+// Whether this is a left side that touches another pit's in the next row, or a right side that
+// does.
+fn Site.touches_side_below(self, y: Int, x: Int) -> Bool {
+  marks = if @has_one_of(`[\`, y, x) { `[\` } else { `]/` }
+  @has_one_of(marks, y, x) and [x - 1, x, x + 1].any(column => {
+    @has_one_of(marks, y + 1, column) and not @shows(@cells[y][x].event, y + 1, column)
+  })
+}
+
+// Whether two pits' edges look like one line anywhere.
+fn Site.is_tangled(self) -> Bool {
+  @number_rows.keys().any(((y, x)) => @touches_side_below(y, x))
+    or junctions(self).any(junction => @looks_like_ledge(junction))
+}
+
+pub fn may_be_refused(site: Site, error: EdgeError) -> Bool {
+  has_doubt = site.overruns.any(overrun => is_in_doubt(site, overrun))
+  match error {
+    :fork(_) | :no_number(_) => not site.style.has_gaps and site.is_tangled()
+    :two_numbers(place, _, _) =>
+      has_doubt or (not site.style.has_gaps and (site.is_tangled() or site.bare_numbers.has(place)))
+    :number_under_point_and_other_edge(place) | :number_under_sides_of_two_pits(place) =>
+      site.bare_numbers.has(place) or has_doubt
+    :side_of_two_pits(place) =>
+      not site.style.has_gaps and (site.is_tangled() or site.bare_numbers.has(place))
+    :stray_number(place) if site.bare_numbers.has(place) => true
+    :stray_number(_) => not site.style.has_gaps
+      and (has_doubt or (not site.overruns.is_empty() and site.is_tangled()))
+    :number_too_large(_) => false
+  }
+}
