@@ -12,6 +12,17 @@ const letters = List
   .filled_by(0x180, code => Char.of(u32(code)) else '.')
   .filter(character => unicode.is_letter(character))
 
+// These are written out from the README, and not taken from the program that they check.
+pub const left_sides = `[\`
+pub const right_sides = `]/`
+pub const sides = left_sides + right_sides
+pub const upright_sides = "[]"
+const plain_floor = "_"
+pub const floor_or_digits = plain_floor + "0123456789"
+const marks_and_digits = sides + floor_or_digits
+const joins_rightward = left_sides + floor_or_digits
+const joins_leftward = right_sides + floor_or_digits
+
 // `event` is the position in the history of the deposit or pit that made this cell.
 pub data Drawn { character: Char, event: Int }
 
@@ -160,6 +171,17 @@ pub fn Site.shows(self, event: Int, y: Int, x: Int) -> Bool {
   0 <= y < height and 0 <= x < width and @cells[y][x].event == event
 }
 
+// The event that a cell is evidence of. Air isn't, and nor is a number that's not in a floor.
+pub fn Site.event_at(self, y: Int, x: Int) -> Size? {
+  if y < height and x < width { Size.of(@cells[y][x].event) } else { none }
+}
+
+pub fn Site.has_one_of(self, characters: Str, y: Int, x: Int) -> Bool {
+  0 <= x < width and characters.chars.has(@cells[y][x].character)
+}
+
+pub fn Site.has_soil(self, y: Int, x: Int) -> Bool { unicode.is_letter(@cells[y][x].character) }
+
 fn around(y: Int, x: Int) -> List<(Int, Int)> {
   [y - 1, y, y + 1].flat_map(row => [x - 1, x, x + 1].map(column => (row, column)))
 }
@@ -181,27 +203,29 @@ fn Site.leave_gaps(edit self) {
 fn Site.drop_stones(edit self) {
   for y in 0..height {
     for x in 0..width {
-      if @has_one_of("_", y, x) and @rng.below(4) == 0 { @cells[y][x] = air }
+      if @has_one_of(plain_floor, y, x) and @rng.below(4) == 0 { @cells[y][x] = air }
     }
   }
 }
 
-// A number on a ledge that has no fill beside it doesn't do for the edge below, if that touches
-// another.
+// Whether this is a ledge with no soil beside it, above an edge that touches another pit's edge or
+// number. A piece's only number is never put there, so the sites leave out a known limit: the
+// unnumbered side below may be read as the other pit's. The README gives it, and edges.tests has a
+// case of it.
 fn Site.is_loose_ledge(self, piece: [(Int, Int)], y: Int, x: Int) -> Bool {
   end = [x - 1, x + 1].first_where(next => piece.has((y + 1, next)) and not piece.has((y, next)))
     else return false
-  if unicode.is_letter(@cells[y][end].character) { return false }
+  if @has_soil(y, end) { return false }
 
   nearby = piece.filter(spot => spot.0 > y).flat_map(((row, column)) => around(row, column))
-  nearby.any(spot => not piece.has(spot) and @has_one_of(`[\_/]0123456789`, spot.0, spot.1))
+  nearby.any(spot => not piece.has(spot) and @has_one_of(marks_and_digits, spot.0, spot.1))
 }
 
-// Each of these returns false if there's no room.
+// This and the next two return false if there's no room.
 fn Site.write_in_floor(edit self, piece: [(Int, Int)], digits: Str) -> Bool {
   (y, x) = piece.first_where(((row, start)) => {
     fits = every column in start..start + digits.size {
-      piece.has((row, column)) and @cells[row][column].character == '_'
+      piece.has((row, column)) and @has_one_of(plain_floor, row, column)
     }
 
     fits
@@ -215,7 +239,9 @@ fn Site.write_in_floor(edit self, piece: [(Int, Int)], digits: Str) -> Bool {
 }
 
 fn Site.write_over_floor(edit self, piece: [(Int, Int)], digits: Str) -> Bool {
-  if piece.size < digits.size or not piece.all(((y, x)) => @has_one_of("_", y, x)) { return false }
+  if piece.size < digits.size or not piece.all(((y, x)) => @has_one_of(plain_floor, y, x)) {
+    return false
+  }
 
   (y, x) = piece[0]
   padded = digits.pad_start(piece.size, '0')
@@ -230,7 +256,7 @@ fn Site.write_over_floor(edit self, piece: [(Int, Int)], digits: Str) -> Bool {
 fn Site.write_below(edit self, piece: [(Int, Int)], digits: Str) -> Bool {
   y = piece.map(spot => spot.0).max() else return false
   last_marks = piece.filter(spot => spot.0 == y).map(spot => spot.1)
-  if last_marks.any(x => @cells[y][x].character == '_') { return false }
+  if last_marks.any(x => @has_one_of(plain_floor, y, x)) { return false }
 
   var starts = last_marks.flat_map(x => List.filled_by(digits.size, step => x - step))
   @rng.shuffle(edit starts)
@@ -254,21 +280,17 @@ fn Site.write_below(edit self, piece: [(Int, Int)], digits: Str) -> Bool {
 // The columns from `start` up to `end` where this row has a side that isn't part of `piece`.
 fn Site.other_sides(self, piece: [(Int, Int)], y: Int, start: Int, end: Int) -> List<Int> {
   columns = List.filled_by(end - start, step => start + step)
-  columns.filter(x => @has_one_of(`[\/]`, y, x) and not piece.has((y, x)))
+  columns.filter(x => @has_one_of(sides, y, x) and not piece.has((y, x)))
 }
 
 // A number mustn't join a floor or another number.
 fn Site.has_room_below(self, piece: [(Int, Int)], y: Int, start: Int, end: Int) -> Bool {
   0 <= start
     and end <= width
-    and not @has_one_of(`[\_0123456789`, y + 1, start - 1)
-    and not @has_one_of(`]/_0123456789`, y + 1, end)
+    and not @has_one_of(joins_rightward, y + 1, start - 1)
+    and not @has_one_of(joins_leftward, y + 1, end)
     and (@style.has_long_numbers or @other_sides(piece, y, start, end).is_empty())
-    and every x in start..end { not @has_one_of(`[\_/]0123456789`, y + 1, x) }
-}
-
-pub fn Site.has_one_of(self, characters: Str, y: Int, x: Int) -> Bool {
-  0 <= x < width and characters.chars.has(@cells[y][x].character)
+    and every x in start..end { not @has_one_of(marks_and_digits, y + 1, x) }
 }
 
 // A thin stake-hole has to be numbered under its point, so a ledge won't do.
@@ -309,9 +331,4 @@ pub fn made_up_site(seed: u64, style: Style) -> Site {
 
 pub fn Site.text(self) -> Text {
   @cells.map(row => row.map(cell => "{cell.character}").join("")).join("\n")
-}
-
-// The event that a cell is evidence of. Air isn't, and nor is a number that's not in a floor.
-pub fn Site.event_at(self, y: Int, x: Int) -> Size? {
-  if y < height and x < width { Size.of(@cells[y][x].event) } else { none }
 }

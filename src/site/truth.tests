@@ -1,9 +1,10 @@
 // Works out from a made-up site's history what order its wall shows. Nothing that the program reads
 // from the wall goes into this.
-import unicode
 import /src/model { Century, Model }
 import /src/stratigraphy { Link }
-import ./making { Site, height, width }
+import ./making {
+  Site, floor_or_digits, height, left_sides, right_sides, sides, upright_sides, width,
+}
 
 // The pairs of events that the wall puts in order. It's the history that says which is the later.
 pub fn true_links(site: Site) -> Set<Link> {
@@ -26,15 +27,15 @@ pub fn true_links(site: Site) -> Set<Link> {
 
 // A side orders what's beside it, unless that's a floor or a side that faces the other way.
 fn Site.is_contact_with_right(self, y: Int, x: Int) -> Bool {
-  pair = @cells[y][x..min(x + 2, width)]
-  has_left = pair.any(cell => cell.character is '[' | '\\')
-  has_right = pair.any(cell => cell.character is ']' | '/')
-  has_left != has_right and not pair.any(cell => cell.character is '_' | '0'..='9')
+  pair = [x, x + 1]
+  has_left = pair.any(column => @has_one_of(left_sides, y, column))
+  has_right = pair.any(column => @has_one_of(right_sides, y, column))
+  has_left != has_right and not pair.any(column => @has_one_of(floor_or_digits, y, column))
 }
 
 // Anything orders what's under it, unless either is an upright side.
 fn Site.is_contact_with_below(self, y: Int, x: Int) -> Bool {
-  not @has_one_of("[]", y, x) and not @has_one_of("[]", y + 1, x)
+  not @has_one_of(upright_sides, y, x) and not @has_one_of(upright_sides, y + 1, x)
 }
 
 fn Site.link_by_history(self, first: Size, second: Size) -> Link? {
@@ -44,14 +45,20 @@ fn Site.link_by_history(self, first: Size, second: Size) -> Link? {
 
 // If this cell is a pit's left side, the column where the same row shows its right side.
 fn Site.far_side(self, y: Int, x: Int) -> Int? {
-  if not @has_one_of(`[\`, y, x) { return none }
-  @cells[y].find_where(cell => cell.event == @cells[y][x].event and cell.character is ']' | '/')
+  if not @has_one_of(left_sides, y, x) { return none }
+  event = @cells[y][x].event
+  @cells[y].find_where(cell => cell.event == event and right_sides.chars.has(cell.character))
 }
 
 // If this cell is a side of a one-sided pit, the columns of the soil that runs inward from it.
 fn Site.one_sided_fill(self, y: Int, x: Int) -> List<Int> {
-  if not @has_one_of(`[\/]`, y, x) { return [] }
-  (step, far_marks) = if @has_one_of(`[\`, y, x) { (1, `]/`) } else { (-1, `[\`) }
+  if not @has_one_of(sides, y, x) { return [] }
+  (step, far_marks) = if @has_one_of(left_sides, y, x) {
+    (1, right_sides)
+  } else {
+    (-1, left_sides)
+  }
+
   event = @cells[y][x].event
   has_far_side = @lines[event].any(((row, column)) => {
     @shows(event, row, column) and @has_one_of(far_marks, row, column)
@@ -59,7 +66,7 @@ fn Site.one_sided_fill(self, y: Int, x: Int) -> List<Int> {
 
   if has_far_side { return [] }
   var columns = List<Int>(), next = x + step
-  while 0 <= next < width and unicode.is_letter(@cells[y][next].character) {
+  while 0 <= next < width and @has_soil(y, next) {
     columns.push(next)
     next += step
   }
