@@ -3,7 +3,7 @@ import random
 import server/scenarios { CommandResult, run_command, write_file }
 import ./model { Century }
 import ./paperwork { made_up_paperwork }
-import ./site/checks { is_read_truly }
+import ./site/checks { expect_read_or_fairly_refused, refusal_of }
 import ./site/making { Style, made_up_site }
 import ./site/truth { model_of }
 
@@ -338,11 +338,12 @@ test "a one-sided pit whose fill runs on into the ground that it cut is refused"
 
 fn expect_site_as_modeled(seed: u64, style: Style, finds: [(u8, Century)]) {
   dug = made_up_site(seed, style)
+  expect_read_or_fairly_refused(dug)
   expected = model_of(dug, finds)
   with_wall(dug.text(), () => {
     write_file("finds", expected.finds_csv())
     outcome = run_command("wall finds")
-    if is_read_truly(seed, style) {
+    if refusal_of(dug) is none {
       expect outcome.exit_code == 0 and outcome.stderr == ""
       expected.expect_table(outcome.stdout)
       without_cuts = run_command("wall finds --no-cuts")

@@ -1,6 +1,7 @@
 // Draws one cut next to another in every position, however crowded their numbers are.
 import ./drawing { Drawing }
 import ./edges { EdgeError, Spot, trace_edges }
+import ./verdict { WrongAnswer }
 
 // # is a digit of the cut's number.
 const pointed_cuts: List<List<Text>> = [
@@ -71,7 +72,7 @@ fn expect_own_number(fixed: Ink, neighbor: Ink, are_both_numbered: Bool) {
   text = wall_text(fixed, neighbor)
   edges = trace_edges(Drawing.read(text)) catch EdgeError(e) {
     if are_both_numbered and are_apart(fixed, neighbor, 1) {
-      expect "{e.message()} in\n{text}" == ""
+      fail WrongAnswer { mistake: "a needless refusal at {e.message()}", wall: text }
     }
 
     return
@@ -79,7 +80,7 @@ fn expect_own_number(fixed: Ink, neighbor: Ink, are_both_numbered: Bool) {
 
   for spot, edge in edges {
     if fixed.has(spot) and edge.pit != number_in(fixed) {
-      expect "pit {edge.pit} at {spot} in\n{text}" == ""
+      fail WrongAnswer { mistake: "the wrong pit, {edge.pit}, at {spot}", wall: text }
     }
   }
 }

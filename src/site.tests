@@ -1,12 +1,11 @@
 // Checks what's read from the walls of made-up sites against what really happened.
 import ./drawing { Place }
-import ./edges { EdgeError }
-import ./site/checks { is_read_truly, misreading }
+import ./site/checks { expect_read, expect_read_or_fairly_refused, refusal_of }
 import ./site/making { Style, air, made_up_site }
 import ./site/refusals { is_in_doubt, junctions }
 
 test "a wall is read as its history made it" (seed: u64, style: Style) {
-  _ = is_read_truly(seed, style)
+  expect_read_or_fairly_refused(made_up_site(seed, style))
 }
 
 test "every wall with gaps is read, and so are most without" {
@@ -19,8 +18,11 @@ test "every wall with gaps is read, and so are most without" {
 
   var read_without_gaps = 0
   for seed in 0..2000 {
-    expect is_read_truly(u64(seed), Style { ..style, has_gaps: true })
-    if is_read_truly(u64(seed), style) { read_without_gaps += 1 }
+    expect_read(made_up_site(u64(seed), Style { ..style, has_gaps: true }))
+
+    site = made_up_site(u64(seed), style)
+    expect_read_or_fairly_refused(site)
+    if refusal_of(site) is none { read_without_gaps += 1 }
   }
 
   expect read_without_gaps > 1500
@@ -34,7 +36,8 @@ test "a number that runs on under another edge's side never gives it to the wron
     site = made_up_site(u64(seed), style)
     overruns = site.overruns.filter(overrun => site.event_at(overrun.y, overrun.x) is not none)
     if overruns.is_empty() { continue }
-    if is_read_truly(u64(seed), style) and not overruns.any(overrun => is_in_doubt(site, overrun)) {
+    expect_read_or_fairly_refused(site)
+    if refusal_of(site) is none and not overruns.any(overrun => is_in_doubt(site, overrun)) {
       read_with_passing_side += 1
     }
   }
@@ -47,17 +50,18 @@ test "a number that's all that's left of a floor never gets another pit's mark" 
   style = Style { has_every_ending: each(true, false), has_bare_numbers: true }
   var tried = 0
   for seed in 0..4000 {
-    if made_up_site(u64(seed), style).bare_numbers.is_empty() { continue }
-    _ = is_read_truly(u64(seed), style)
+    site = made_up_site(u64(seed), style)
+    if site.bare_numbers.is_empty() { continue }
+    expect_read_or_fairly_refused(site)
     tried += 1
   }
 
   expect tried > 100
 }
 
-test "a site where such a number once took a later pit's side is refused" {
+test "a site where a floor's bare number once took a later pit's side is refused" {
   site = made_up_site(25, Style { has_split_deposits: true, has_bare_numbers: true })
-  expect misreading(site) fails EdgeError.side_of_two_pits(Place { line: 10, column: 19 })
+  expect refusal_of(site) == :side_of_two_pits(Place { line: 10, column: 19 })
 }
 
 test "a wall with stones in its floors is read, unless two edges look like one line" {
@@ -70,7 +74,8 @@ test "a wall with stones in its floors is read, unless two edges look like one l
       continue
     }
 
-    if is_read_truly(u64(seed), style) { read_with_stone_over_side += 1 }
+    expect_read_or_fairly_refused(site)
+    if refusal_of(site) is none { read_with_stone_over_side += 1 }
   }
 
   expect read_with_stone_over_side > 25
@@ -78,22 +83,26 @@ test "a wall with stones in its floors is read, unless two edges look like one l
 
 test "a side that's alone in ending on its number keeps it, whatever it faces across a gap" {
   style = Style { has_every_ending: true, has_long_numbers: true }
-  expect is_read_truly(each(33682, 71026), Style { ..style, has_gaps: true })
-  expect is_read_truly(36989, style)
+  expect_read(made_up_site(each(33682, 71026), Style { ..style, has_gaps: true }))
+  expect_read(made_up_site(36989, style))
 }
 
 test "a number is refused when its own side touches another pit's, and so seems to go on too" {
   style = Style { has_every_ending: true, has_long_numbers: true }
   site = made_up_site(each(525394, 570774), style)
-  expect misreading(site) fails EdgeError.stray_number(_)
-  expect not is_read_truly(1072298, Style { ..style, has_stones: true })
+  expect refusal_of(site) is some(:stray_number(_))
+
+  tangled = made_up_site(1072298, Style { ..style, has_stones: true })
+  expect refusal_of(tangled) is not none
+  expect_read_or_fairly_refused(tangled)
 }
 
 test "a wall is read when a thin stake-hole has no room for its number, and is rubbed out" {
-  expect is_read_truly(223136, Style { has_gaps: true, has_every_ending: true })
+  expect_read(made_up_site(223136, Style { has_gaps: true, has_every_ending: true }))
 }
 
 // Earlier ways of tracing gave a mark of these walls to the wrong pit.
 test "crowded junctions aren't misread" {
-  _ = is_read_truly(each(136, 557, 2047, 2299, 9387, 13747, 296535, 317183, 521499), Style {})
+  seed: u64 = each(136, 557, 2047, 2299, 9387, 13747, 296535, 317183, 521499)
+  expect_read_or_fairly_refused(made_up_site(seed, Style {}))
 }

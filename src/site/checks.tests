@@ -4,7 +4,8 @@ import /src/contacts { Contacts }
 import /src/drawing { Drawing }
 import /src/edges { EdgeError, Spot, trace_edges }
 import /src/stratigraphy { Link, Unit }
-import ./making { Site, Style, made_up_site }
+import /src/verdict { WrongAnswer }
+import ./making { Site }
 import ./refusals { may_be_refused }
 import ./truth { true_links }
 
@@ -15,8 +16,8 @@ fn older_units(links: [Link], unit: Unit) -> Set<Unit> {
   )
 }
 
-// What the program gets wrong about this site, if anything.
-pub fn misreading(site: Site) -> Text? {
+// What the program gets wrong about this site, if anything. It fails if the wall is refused.
+fn misreading(site: Site) -> Text? {
   wall = Drawing.read(site.text())
   edges = trace_edges(wall)
   for spot, edge in edges {
@@ -67,14 +68,20 @@ pub fn misreading(site: Site) -> Text? {
   none
 }
 
-// A wall may be refused if its edges are tangled or a number is in doubt, but never misread.
-pub fn is_read_truly(seed: u64, style: Style) -> Bool {
-  site = made_up_site(seed, style)
-  mistake = misreading(site) catch EdgeError(e) {
-    if not may_be_refused(site, e) { expect "{e.message()} in\n{site.text()}" == "" }
-    return false
-  }
+// Why the program refuses this site's wall, if it does. This checks nothing.
+pub fn refusal_of(site: Site) -> EdgeError? {
+  _ = trace_edges(Drawing.read(site.text())) catch EdgeError(e) { return e }
+  none
+}
 
-  expect mistake.map(problem => "{problem} in\n{site.text()}") == none
-  true
+// The wall has to be read, and just as its history made it.
+pub fn expect_read(site: Site) {
+  found = misreading(site) catch EdgeError(e) { "a needless refusal at {e.message()}" }
+  if found is some(mistake) { fail WrongAnswer { mistake, wall: site.text() } }
+}
+
+// A wall may be refused if its edges are tangled or a number is in doubt, but never misread.
+pub fn expect_read_or_fairly_refused(site: Site) {
+  if refusal_of(site) is some(error) and may_be_refused(site, error) { return }
+  expect_read(site)
 }
