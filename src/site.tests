@@ -64,9 +64,10 @@ test "a site where a floor's bare number once took a later pit's side is refused
   expect refusal_of(site) == :side_of_two_pits(Place { line: 10, column: 19 })
 }
 
+// A scrap of floor that was rubbed out looks like a stone, so sites without stones are tried too.
 test "a wall with stones in its floors is read, unless two edges look like one line" {
   set_time_limit(120s)
-  style = Style { has_every_ending: each(true, false), has_stones: true }
+  style = Style { has_every_ending: each(true, false), has_stones: each(true, false) }
   var read_with_stone_over_side = 0
   for seed in 0..20_000 {
     site = made_up_site(u64(seed), style)
@@ -92,7 +93,7 @@ test "a number is refused when its own side touches another pit's, and so seems 
   site = made_up_site(each(525394, 570774), style)
   expect refusal_of(site) is some(:stray_number(_))
 
-  tangled = made_up_site(1072298, Style { ..style, has_stones: true })
+  tangled = made_up_site(1072298, style)
   expect refusal_of(tangled) is not none
   expect_read_or_fairly_refused(tangled)
 }

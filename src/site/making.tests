@@ -325,6 +325,7 @@ pub fn made_up_site(seed: u64, style: Style) -> Site {
   }
 
   if style.has_gaps { site.leave_gaps() }
+  if style.has_stones { site.drop_stones() }
   site.number_edges()
   site
 }
