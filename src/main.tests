@@ -7,24 +7,64 @@ import ./site/checks { expect_read_or_fairly_refused, refusal_of }
 import ./site/making { Style, made_up_site }
 import ./site/truth { model_of }
 
-fn with_wall(wall: Str, scene: fn()) {
-  scenarios.run(main, autostart: false, files: [("wall", "{wall}")], scene)
+pub const one_pit: List<Str> = ["AAAAAAA", "B[FFF]B", "C[_1_]C", "CCCCCCC"]
+const coin_and_flint: List<Str> = ["C,coin,1200", "F,flint,3000 BC"]
+
+// Runs `scene` on a machine that has these rows in the file "wall".
+pub fn with_wall(rows: [Str], scene: fn()) {
+  scenarios.run(main, autostart: false, files: [("wall", rows.join("\n"))], scene)
 }
 
-fn refused(exit_code: u8, message: Str) -> CommandResult {
+// The same, with the file "sheet" too, which is given its header.
+pub fn with_sheet(wall_rows: [Str], sheet_rows: [Str], scene: fn()) {
+  with_wall(wall_rows, () => {
+    write_file("sheet", "context,type,drawn,after\n{text_of(sheet_rows)}")
+    scene()
+  })
+}
+
+fn text_of(lines: [Str]) -> Text { "{lines.join("\n")}\n" }
+
+pub fn write_lines(name: Str, lines: [Str]) { write_file(name, text_of(lines)) }
+
+pub fn write_finds(rows: [Str]) {
+  write_file("finds", "deposit,object,earliest\n{text_of(rows)}")
+}
+
+pub fn printed(lines: [Str]) -> CommandResult { CommandResult { stdout: text_of(lines) } }
+
+pub fn refused(exit_code: u8, message: Str) -> CommandResult {
   CommandResult { exit_code, stderr: "trench: {message}\n" }
 }
 
+pub fn expect_table(rows: [Str], table_lines: [Str]) {
+  with_wall(rows, () => { expect run_command("wall") == printed(table_lines) })
+}
+
+pub fn expect_dated_table(rows: [Str], finds: [Str], table_lines: [Str]) {
+  with_wall(rows, () => {
+    write_finds(finds)
+    expect run_command("wall finds") == printed(table_lines)
+  })
+}
+
+pub fn expect_contradiction(rows: [Str], steps: [Str]) {
+  with_wall(rows, () => {
+    expect run_command("wall")
+      == refused(1, "wall: these contacts contradict each other: {steps.join("; ")}")
+  })
+}
+
 test "reads a wall from a file or from standard input" with scenarios {
-  with_wall("AA\nBC\n", () => {
-    expected = CommandResult { stdout: "Unit  Directly after\nA     B, C\nB     -\nC     -\n" }
+  with_wall(["AA", each("BC", "BC\n")], () => {
+    expected = printed(["Unit  Directly after", "A     B, C", "B     -", "C     -"])
     expect run_command("wall") == expected
     expect run_command("-", input: "AA\nBC\n") == expected
   })
 }
 
 test "a wall that can't be read is refused" with scenarios {
-  with_wall("A?", () => {
+  with_wall(["A?"], () => {
     expect run_command("wall")
       == refused(1, "wall: line 1, column 2: '?' has no meaning in a drawing")
     expect run_command("-") == refused(1, "standard input: the drawing has no deposits")
@@ -37,33 +77,29 @@ test "a wall that can't be read is refused" with scenarios {
 }
 
 test "two walls with only a title between them are refused" with scenarios {
-  with_wall("# North wall\nAAAA\nBBBB\n# South wall\nCCCC\nDDDD\n", () => {
+  with_wall(["# North wall", "AAAA", "BBBB", "# South wall", "CCCC", "DDDD"], () => {
     complaint = "a comment can't part two rows, so leave an empty line between two walls"
     expect run_command("wall") == refused(1, "wall: line 4: {complaint}")
   })
 }
 
 test "a link that others imply isn't printed" with scenarios {
-  with_wall("AAA\nBAA\nCCC\n", () => {
-    expect run_command("wall").stdout == "Unit  Directly after\nA     B\nB     C\nC     -\n"
-  })
+  expect_table(["AAA", "BAA", "CCC"], ["Unit  Directly after", "A     B", "B     C", "C     -"])
 }
 
 test "a contradiction is refused, with the place of each contact in it" with scenarios {
-  with_wall("AA\nBB\n.C\n.A\n", () => {
-    steps = [
+  expect_contradiction(
+    ["AA", "BB", ".C", ".A"],
+    [
       "C is later than A at line 3, column 2",
       "A is later than B at line 1, column 1",
       "B is later than C at line 2, column 2",
-    ]
-
-    expect run_command("wall")
-      == refused(1, "wall: these contacts contradict each other: {steps.join("; ")}")
-  })
+    ],
+  )
 }
 
 test "a pit's broken edge is refused" with scenarios {
-  with_wall("A[F]A\nA[_]A\n", () => {
+  with_wall(["A[F]A", "A[_]A"], () => {
     message =
       `wall: line 1, column 2: this edge isn't joined to a pit's number, as in \_1_/ or [_1_]`
     expect run_command("wall") == refused(1, message)
@@ -71,72 +107,53 @@ test "a pit's broken edge is refused" with scenarios {
 }
 
 test "a letter on both sides of a pit's edge is a contradiction" with scenarios {
-  with_wall("A[A]A\nA[1]A\n", () => {
-    steps = [
-      "pit 1 is later than A at line 1, column 1",
-      "A is later than pit 1 at line 1, column 2",
-    ]
-
-    expect run_command("wall")
-      == refused(1, "wall: these contacts contradict each other: {steps.join("; ")}")
-  })
+  expect_contradiction(
+    ["A[A]A", "A[1]A"],
+    ["pit 1 is later than A at line 1, column 1", "A is later than pit 1 at line 1, column 2"],
+  )
 }
 
 test "two pits that each have a side within the other are a contradiction" with scenarios {
-  with_wall("[A[B]CDE]\n1.2.1...2\n", () => {
-    steps = [
+  expect_contradiction(
+    ["[A[B]CDE]", "1.2.1...2"],
+    [
       "pit 2 is later than A at line 1, column 2",
       "A is later than pit 1 at line 1, column 1",
       "pit 1 is later than C at line 1, column 5",
       "C is later than pit 2 at line 1, column 6",
-    ]
-
-    expect run_command("wall")
-      == refused(1, "wall: these contacts contradict each other: {steps.join("; ")}")
-  })
+    ],
+  )
 }
 
 test "dates are carried up through a pit, but not to the deposit beside" with scenarios {
-  with_wall("A[F]A.\nA[1]A.\nBBBBCD\n", () => {
-    write_file("finds", "deposit,object,earliest\nF,flint,3000 BC\nC,coin,AD 270\nB,pin,50 BC\n")
-    lines = [
-      "Unit   Not before  Because of  Directly after",
-      "F      AD 270      coin in C   pit 1",
-      "pit 1  AD 270      coin in C   A",
-      "A      AD 270      coin in C   B, C",
-      "B      50 BC       pin in B    -",
-      "C      AD 270      coin in C   -",
-      "D      -           -           -",
-    ]
-
-    expect run_command("wall finds") == CommandResult { stdout: "{lines.join("\n")}\n" }
-  })
+  rows = ["A[F]A.", "A[1]A.", "BBBBCD"]
+  finds = ["F,flint,3000 BC", "C,coin,AD 270", "B,pin,50 BC"]
+  expect_dated_table(rows, finds, [
+    "Unit   Not before  Because of  Directly after",
+    "F      AD 270      coin in C   pit 1",
+    "pit 1  AD 270      coin in C   A",
+    "A      AD 270      coin in C   B, C",
+    "B      50 BC       pin in B    -",
+    "C      AD 270      coin in C   -",
+    "D      -           -           -",
+  ])
 }
 
 test "an object's name is printed on one line, however it was typed" with scenarios {
-  with_wall("A\n", () => {
-    space = each("\n", "\r\n", "\t", " \n ")
-    write_file("finds", "deposit,object,earliest\nA,\"rim,{space}burnt\",43\n")
-    lines = [
-      "Unit  Not before  Because of       Directly after",
-      "A     AD 43       rim, burnt in A  -",
-    ]
-
-    expect run_command("wall finds") == CommandResult { stdout: "{lines.join("\n")}\n" }
-  })
+  space = each("\n", "\r\n", "\t", " \n ")
+  rows = ["A"]
+  finds = ["A,\"rim,{space}burnt\",43"]
+  expect_dated_table(rows, finds, [
+    "Unit  Not before  Because of       Directly after",
+    "A     AD 43       rim, burnt in A  -",
+  ])
 }
 
 test "a find that can't be placed is refused, and nothing is printed" with scenarios {
-  with_wall("A\n", () => {
-    write_file("finds", "deposit,object,earliest\nA,coin,43\nQ,pin,43\n")
+  with_wall(["A"], () => {
+    write_finds(["A,coin,43", "Q,pin,43"])
     expect run_command("wall finds") == refused(1, `finds: line 3: the drawing has no deposit "Q"`)
     expect run_command("wall lost") == refused(2, "lost: no such file or folder")
-  })
-}
-
-fn expect_table(rows: [Str], table_lines: [Str]) {
-  with_wall(rows.join("\n"), () => {
-    expect run_command("wall") == CommandResult { stdout: "{table_lines.join("\n")}\n" }
   })
 }
 
@@ -155,21 +172,18 @@ test "a ditch that comes to a point takes the number under either mark" with sce
 }
 
 test "dates are carried up through a pointed ditch" with scenarios {
-  with_wall([`AAAAAAAA`, `B\FFFF/B`, `CC\GG/CC`, `DDD\/DDD`, `DDD12DDD`].join("\n"), () => {
-    write_file("finds", "deposit,object,earliest\nC,coin,AD 43\nG,flint,3000 BC\nF,samian,120\n")
-    lines = [
-      "Unit    Not before  Because of   Directly after",
-      "A       AD 120      samian in F  F",
-      "F       AD 120      samian in F  G",
-      "G       AD 43       coin in C    pit 12",
-      "pit 12  AD 43       coin in C    B",
-      "B       AD 43       coin in C    C",
-      "C       AD 43       coin in C    D",
-      "D       -           -            -",
-    ]
-
-    expect run_command("wall finds") == CommandResult { stdout: "{lines.join("\n")}\n" }
-  })
+  rows = [`AAAAAAAA`, `B\FFFF/B`, `CC\GG/CC`, `DDD\/DDD`, `DDD12DDD`]
+  finds = ["C,coin,AD 43", "G,flint,3000 BC", "F,samian,120"]
+  expect_dated_table(rows, finds, [
+    "Unit    Not before  Because of   Directly after",
+    "A       AD 120      samian in F  F",
+    "F       AD 120      samian in F  G",
+    "G       AD 43       coin in C    pit 12",
+    "pit 12  AD 43       coin in C    B",
+    "B       AD 43       coin in C    C",
+    "C       AD 43       coin in C    D",
+    "D       -           -            -",
+  ])
 }
 
 test "a stake-hole may have one upright side" with scenarios {
@@ -203,10 +217,10 @@ test "a pointed cut may end in another pit's fill" with scenarios {
 
 test "a pointed cut with no number is refused, even over a floor's number" with scenarios {
   complaint = `this edge isn't joined to a pit's number, as in \_1_/ or [_1_]`
-  with_wall([`AAAAAA`, `B\FF/B`, `CC\/CC`, `CCCCCC`].join("\n"), () => {
+  with_wall([`AAAAAA`, `B\FF/B`, `CC\/CC`, `CCCCCC`], () => {
     expect run_command("wall") == refused(1, "wall: line 2, column 2: {complaint}")
 
-    write_file("nested", [`AAAAAAAAAA`, `B[F\GG/F]B`, `B[FF\/FF]B`, `C[___1__]C`].join("\n"))
+    write_lines("nested", [`AAAAAAAAAA`, `B[F\GG/F]B`, `B[FF\/FF]B`, `C[___1__]C`])
     expect run_command("nested") == refused(1, "nested: line 2, column 4: {complaint}")
   })
 }
@@ -219,20 +233,17 @@ test "a long number doesn't make the next pit's fill later than its own pit" wit
 }
 
 test "the fill of a pit that runs off the wall is dated by the ground that it cuts" with scenarios {
-  with_wall([`AAAAAAAAAA`, `BBB[FFFFFF`, `CCC[FFFHHH`, `CCC1......`].join("\n"), () => {
-    write_file("finds", "deposit,object,earliest\nB,coin,1200\nH,flint,3000 BC\n")
-    lines = [
-      "Unit   Not before  Because of  Directly after",
-      "A      AD 1200     coin in B   F",
-      "F      AD 1200     coin in B   H",
-      "H      AD 1200     coin in B   pit 1",
-      "pit 1  AD 1200     coin in B   B",
-      "B      AD 1200     coin in B   C",
-      "C      -           -           -",
-    ]
-
-    expect run_command("wall finds") == CommandResult { stdout: "{lines.join("\n")}\n" }
-  })
+  rows = [`AAAAAAAAAA`, `BBB[FFFFFF`, `CCC[FFFHHH`, `CCC1......`]
+  finds = ["B,coin,1200", "H,flint,3000 BC"]
+  expect_dated_table(rows, finds, [
+    "Unit   Not before  Because of  Directly after",
+    "A      AD 1200     coin in B   F",
+    "F      AD 1200     coin in B   H",
+    "H      AD 1200     coin in B   pit 1",
+    "pit 1  AD 1200     coin in B   B",
+    "B      AD 1200     coin in B   C",
+    "C      -           -           -",
+  ])
 }
 
 test "a pit that shows only its right side is earlier than its fill" with scenarios {
@@ -325,22 +336,17 @@ test "soil beyond a stone isn't counted as a one-sided pit's fill" with scenario
 }
 
 test "a one-sided pit whose fill runs on into the ground that it cut is refused" with scenarios {
-  with_wall([`AAAAAAAAAA`, `BBB[FFFBBB`, `CCC1......`].join("\n"), () => {
-    steps = [
-      "pit 1 is later than B at line 2, column 3",
-      "B is later than pit 1 at line 2, column 8",
-    ]
-
-    expect run_command("wall")
-      == refused(1, "wall: these contacts contradict each other: {steps.join("; ")}")
-  })
+  expect_contradiction(
+    [`AAAAAAAAAA`, `BBB[FFFBBB`, `CCC1......`],
+    ["pit 1 is later than B at line 2, column 3", "B is later than pit 1 at line 2, column 8"],
+  )
 }
 
 fn expect_site_as_modeled(seed: u64, style: Style, finds: [(u8, Century)]) {
   dug = made_up_site(seed, style)
   expect_read_or_fairly_refused(dug)
   expected = model_of(dug, finds)
-  with_wall(dug.text(), () => {
+  with_wall([dug.text()], () => {
     write_file("finds", expected.finds_csv())
     outcome = run_command("wall finds")
     if refusal_of(dug) is none {
@@ -393,7 +399,7 @@ table Ink     | character: Char {
 }
 
 test "any scribble gives a table or a one-line refusal" (inks: List<Ink>) with scenarios {
-  with_wall(inks.map(ink => "{ink.character}").join(""), () => {
+  with_wall([inks.map(ink => "{ink.character}").join("")], () => {
     outcome = run_command("wall")
     if outcome.exit_code == 0 {
       expect outcome.stdout.starts_with("Unit") and outcome.stderr == ""
@@ -402,15 +408,6 @@ test "any scribble gives a table or a one-line refusal" (inks: List<Ink>) with s
     }
   })
 }
-
-fn with_sheet(wall_rows: [Str], sheet_rows: [Str], scene: fn()) {
-  with_wall(wall_rows.join("\n"), () => {
-    write_file("sheet", "context,type,drawn,after\n{sheet_rows.join("\n")}\n")
-    scene()
-  })
-}
-
-fn printed(lines: [Str]) -> CommandResult { CommandResult { stdout: "{lines.join("\n")}\n" } }
 
 test "an after orders deposits that sit side by side, and isn't printed if it's implied"
     with scenarios {
@@ -434,7 +431,7 @@ test "a context may have the number of a pit that the sheet doesn't list" with s
   })
 }
 
-fn expect_contradiction(wall_rows: [Str], sheet_rows: [Str], steps: [Str]) {
+fn expect_loop(wall_rows: [Str], sheet_rows: [Str], steps: [Str]) {
   with_sheet(wall_rows, sheet_rows, () => {
     expect run_command("wall --contexts sheet")
       == refused(1, "sheet: these steps contradict each other: {steps.join("; ")}")
@@ -442,7 +439,7 @@ fn expect_contradiction(wall_rows: [Str], sheet_rows: [Str], steps: [Str]) {
 }
 
 test "an after that goes against the wall is refused, with each step of the loop" with scenarios {
-  expect_contradiction(
+  expect_loop(
     ["AAAA", "BBBB", "CCCC"],
     ["1,layer,A,", "3,layer,C,4", "4,layer,,1"],
     [
@@ -457,7 +454,7 @@ test "an after that goes against the wall is refused, with each step of the loop
 }
 
 test "a letter can't be joined to the one that it lies on" with scenarios {
-  expect_contradiction(
+  expect_loop(
     ["AAAA", "BBBB", "CCCC"],
     ["1,layer,A,", "2,layer,B C,"],
     [
@@ -468,7 +465,7 @@ test "a letter can't be joined to the one that it lies on" with scenarios {
 }
 
 test "nor a pit to one that it was dug into" with scenarios {
-  expect_contradiction(
+  expect_loop(
     [`A.[F].A`, `A.[2].A`, `A[_1_]A`],
     ["09,cut,1 2,"],
     [
@@ -479,7 +476,7 @@ test "nor a pit to one that it was dug into" with scenarios {
 }
 
 test "a loop gives the joins that it depends on, and no others" with scenarios {
-  expect_contradiction(
+  expect_loop(
     ["AD.X", "BE.X", "C"],
     ["1,layer,A E,", "2,layer,B X,", "3,layer,C D,"],
     [
@@ -493,7 +490,7 @@ test "a loop gives the joins that it depends on, and no others" with scenarios {
 }
 
 test "a context can't be after itself" with scenarios {
-  expect_contradiction(["A"], ["7,layer,A,007"], ["7 is later than 7 at line 2 of the sheet"])
+  expect_loop(["A"], ["7,layer,A,007"], ["7 is later than 7 at line 2 of the sheet"])
 }
 
 test "a context that's listed twice is refused at the repeat" with scenarios {
@@ -532,13 +529,6 @@ test "a sheet with only a header changes no table" (
   })
 }
 
-const one_pit: List<Str> = ["AAAAAAA", "B[FFF]B", "C[_1_]C", "CCCCCCC"]
-
-fn run_with_finds(rows: [Str]) -> CommandResult {
-  write_file("finds", "deposit,object,earliest\n{rows.join("\n")}\n")
-  run_command("wall finds --contexts sheet")
-}
-
 test "a find goes under a letter or a context's number, and never a pit's" with scenarios {
   sheet_lines = [
     "Context,Description,Type,Drawn,After",
@@ -549,10 +539,10 @@ test "a find goes under a letter or a context's number, and never a pit's" with 
     "004,clay,deposit, B ,",
   ]
 
-  with_wall(one_pit.join("\n"), () => {
+  with_wall(one_pit, () => {
     write_file("sheet", sheet_lines.join("\n"))
-    finds = ["1,clay pipe,1610", "F,flint,3000 BC", "04,coin,AD 43", "C,pin,300 BC"]
-    expected = printed([
+    write_finds(["1,clay pipe,1610", "F,flint,3000 BC", "04,coin,AD 43", "C,pin,300 BC"])
+    expect run_command("wall finds --contexts sheet") == printed([
       "Unit     Not before  Because of        Directly after",
       "001      AD 1610     clay pipe in 001  002",
       "002      AD 43       coin in 004       cut 003",
@@ -560,8 +550,6 @@ test "a find goes under a letter or a context's number, and never a pit's" with 
       "004      AD 43       coin in 004       C",
       "C        300 BC      pin in C          -",
     ])
-
-    expect run_with_finds(finds) == expected
   })
 }
 
@@ -570,7 +558,8 @@ test "a context that's drawn in two walls has the contacts and finds of both" wi
   east = ["# East wall", "DDDDDDD", "E[GGG]E", "E[GGG]E", "H[_2_]H"]
   rows = ["101,layer,A D,", "102,fill,F G,", "103,cut,1 2,", "104,layer,B E,", "105,layer,H,"]
   with_sheet([north.join("\n"), "", east.join("\n")], rows, () => {
-    expected = printed([
+    write_finds(["F,samian,70", "H,coin,117", "D,jug,1250"])
+    expect run_command("wall finds --contexts sheet") == printed([
       "Unit     Not before  Because of   Directly after",
       "101      AD 1250     jug in 101   102",
       "102      AD 117      coin in 105  cut 103",
@@ -578,15 +567,14 @@ test "a context that's drawn in two walls has the contacts and finds of both" wi
       "104      AD 117      coin in 105  105",
       "105      AD 117      coin in 105  -",
     ])
-
-    expect run_with_finds(["F,samian,70", "H,coin,117", "D,jug,1250"]) == expected
   })
 }
 
 test "a context that isn't drawn is ordered and dated like any other" with scenarios {
   rows = ["20,layer,B,21", "21,fill,,22", "22,cut,,030", "30,layer,C,"]
   with_sheet(["AAAA", "BBBB", "CCCC"], rows, () => {
-    expected = printed([
+    write_finds(["B,samian,70", "21,coin,306", "30,pin,300 BC"])
+    expect run_command("wall finds --contexts sheet") == printed([
       "Unit    Not before  Because of  Directly after",
       "A       AD 306      coin in 21  20",
       "20      AD 306      coin in 21  21",
@@ -594,14 +582,13 @@ test "a context that isn't drawn is ordered and dated like any other" with scena
       "cut 22  300 BC      pin in 30   30",
       "30      300 BC      pin in 30   -",
     ])
-
-    expect run_with_finds(["B,samian,70", "21,coin,306", "30,pin,300 BC"]) == expected
   })
 }
 
 test "a find in a cut is refused, under any of its names" with scenarios {
   with_sheet(one_pit, ["7,cut,1,", "8,fill,F,"], () => {
-    expect run_with_finds(["{each("7", "007", "cut 7", "pit 1")},coin,AD 43"])
+    write_finds(["{each("7", "007", "cut 7", "pit 1")},coin,AD 43"])
+    expect run_command("wall finds --contexts sheet")
       == refused(1, "finds: line 2: cut 7 holds no finds, so give the letter or number of its fill")
   })
 }
@@ -609,7 +596,8 @@ test "a find in a cut is refused, under any of its names" with scenarios {
 test "a find in an unlisted context is refused, even if a pit has that number" with scenarios {
   with_sheet(["A[F]A[GGGGGGGGGG]A", "A[1]A[1234567890]A"], [each("", "7,fill,F,")], () => {
     number = each("1", "9", "1234567890", "0000000007")
-    expect run_with_finds(["{number},coin,AD 43"])
+    write_finds(["{number},coin,AD 43"])
+    expect run_command("wall finds --contexts sheet")
       == refused(1, "finds: line 2: the sheet has no context {number}")
   })
 }
@@ -645,7 +633,7 @@ fn is_sheet_accepted_as_modeled(seed: u64) -> Bool {
 
 test "a site with a sheet matches the model, or is refused with a real loop" with scenarios {
   set_time_limit(120s)
-  with_wall("", () => {
+  with_wall([], () => {
     var accepted = 0
     for seed in 0..400 {
       if is_sheet_accepted_as_modeled(u64(seed)) { accepted += 1 }
@@ -656,7 +644,7 @@ test "a site with a sheet matches the model, or is refused with a real loop" wit
 }
 
 test "with --no-cuts, a fill is directly after all that its pit was" with scenarios {
-  with_wall(one_pit.join("\n"), () => {
+  with_wall(one_pit, () => {
     expect run_command("wall --no-cuts")
       == printed(["Unit  Directly after", "A     F", "F     B", "B     C", "C     -"])
     expect run_command("--no-cuts -", input: "AAAAAAA\nB[FFF]D\nC[_1_]C\nCCCCCCC\n")
@@ -676,7 +664,6 @@ test "with --no-cuts, dates are still carried up through the pits" with scenario
   ]
 
   finds = [
-    "deposit,object,earliest",
     "D,bronze pin,300 BC",
     "G,coin of Claudius,AD 41",
     "J,flint scraper,3000 BC",
@@ -685,8 +672,8 @@ test "with --no-cuts, dates are still carried up through the pits" with scenario
     "A,clay pipe,1610",
   ]
 
-  with_wall(rows.join("\n"), () => {
-    write_file("finds", finds.join("\n"))
+  with_wall(rows, () => {
+    write_finds(finds)
     expect run_command("wall finds --no-cuts") == printed([
       "Unit  Not before  Because of             Directly after",
       "A     AD 1610     clay pipe in A         H, C",
@@ -708,10 +695,7 @@ test "--no-cuts looks through a cut beneath a cut, drawn or not" with scenarios 
     "106,layer,B,",
   ]
   with_sheet(one_pit, rows, () => {
-    write_file(
-      "finds",
-      "deposit,object,earliest\n102,flint,3000 BC\n105,coin,AD 43\nC,pin,300 BC\n",
-    )
+    write_finds(["102,flint,3000 BC", "105,coin,AD 43", "C,pin,300 BC"])
     expect run_command("wall finds --no-cuts --contexts sheet") == printed([
       "Unit  Not before  Because of   Directly after",
       "101   AD 43       coin in 105  102",
@@ -744,7 +728,7 @@ test "a cut that's left out doesn't widen a column" with scenarios {
 
 // F is directly after pit 1 and H. The pit leads to B, but so does H.
 test "looking through a cut gives no redundant link" with scenarios {
-  with_wall(["B[F]B", "B[1]B", "", "F", "H", "B"].join("\n"), () => {
+  with_wall(["B[F]B", "B[1]B", "", "F", "H", "B"], () => {
     expect run_command("wall --no-cuts")
       == printed(["Unit  Directly after", "F     H", "H     B", "B     -"])
   })
@@ -753,7 +737,7 @@ test "looking through a cut gives no redundant link" with scenarios {
 // 4 gets the coin by way of the cut. Dated by the links that are printed, it would get the pin.
 test "--no-cuts doesn't change which find is named in a tie" with scenarios {
   with_sheet(["A"], ["1,layer,A,", "2,cut,,1", "3,layer,,1", "4,fill,,2 3"], () => {
-    write_file("finds", "deposit,object,earliest\n1,coin,43\n3,pin,43\n")
+    write_finds(["1,coin,43", "3,pin,43"])
     expect run_command("wall finds --contexts sheet").stdout
       .contains("4      AD 43       coin in 1")
     expect run_command("wall finds --contexts sheet --no-cuts") == printed([
@@ -776,7 +760,7 @@ test "--no-cuts changes no refusal, even one that names a cut" with scenarios {
     write_file("looped", "context,type,drawn,after\n7,cut,1,8\n8,cut,,7\n")
     expect_same_refusal("wall --contexts looped", "contradict")
 
-    write_file("finds", "deposit,object,earliest\n7,coin,AD 43\n")
+    write_finds(["7,coin,AD 43"])
     expect_same_refusal("wall finds --contexts sheet", "cut 7")
 
     write_file("muddled", "A[A]A\nA[1]A\n")
@@ -785,13 +769,11 @@ test "--no-cuts changes no refusal, even one that names a cut" with scenarios {
 }
 
 test "--no-cuts is in the help, and takes no value" with scenarios {
-  with_wall("A", () => {
+  with_wall(["A"], () => {
     expect run_command("--help").stdout.contains("--no-cuts")
     expect run_command("wall --no-cuts={each("true", "false", "")}").exit_code == 2
   })
 }
-
-const coin_and_flint = "deposit,object,earliest\nC,coin,1200\nF,flint,3000 BC\n"
 
 test "a number that's all that's left of a floor doesn't take a later pit's side" with scenarios {
   (rows, column) = each(
@@ -799,8 +781,8 @@ test "a number that's all that's left of a floor doesn't take a later pit's side
     ([`AAAAAAAAA`, `B\GGGGG/F`, `BB\GGG/12`, `CCC\3/CCC`], 8),
   )
 
-  with_wall(rows.join("\n"), () => {
-    write_file("finds", coin_and_flint)
+  with_wall(rows, () => {
+    write_finds(coin_and_flint)
     doubt = "the side over this number may be another pit's"
     remedy = "so put a _ beside the number if it's a floor's, or else leave a gap in the older edge"
     expect run_command("wall finds")
@@ -809,18 +791,16 @@ test "a number that's all that's left of a floor doesn't take a later pit's side
 }
 
 test "with a _ beside that number, the pit is earlier than its fill" with scenarios {
-  with_wall([`AAAAAAAAAA`, `FF\GGGGG/C`, `_12\GGG/CC`, `CCCC\3/CCC`].join("\n"), () => {
-    write_file("finds", coin_and_flint)
-    expect run_command("wall finds") == printed([
-      "Unit    Not before  Because of  Directly after",
-      "A       AD 1200     coin in C   G",
-      "G       AD 1200     coin in C   pit 3",
-      "pit 3   AD 1200     coin in C   F",
-      "F       AD 1200     coin in C   pit 12",
-      "pit 12  AD 1200     coin in C   C",
-      "C       AD 1200     coin in C   -",
-    ])
-  })
+  rows = [`AAAAAAAAAA`, `FF\GGGGG/C`, `_12\GGG/CC`, `CCCC\3/CCC`]
+  expect_dated_table(rows, coin_and_flint, [
+    "Unit    Not before  Because of  Directly after",
+    "A       AD 1200     coin in C   G",
+    "G       AD 1200     coin in C   pit 3",
+    "pit 3   AD 1200     coin in C   F",
+    "F       AD 1200     coin in C   pit 12",
+    "pit 12  AD 1200     coin in C   C",
+    "C       AD 1200     coin in C   -",
+  ])
 }
 
 test "a second sheet is refused, and doesn't take the place of the first" with scenarios {
@@ -835,7 +815,7 @@ test "a second sheet is refused, and doesn't take the place of the first" with s
 }
 
 test "--no-cuts may be repeated" with scenarios {
-  with_wall(one_pit.join("\n"), () => {
+  with_wall(one_pit, () => {
     expect run_command("--no-cuts wall --no-cuts")
       == printed(["Unit  Directly after", "A     F", "F     B", "B     C", "C     -"])
   })
@@ -845,9 +825,9 @@ const ditto_complaint =
   "ditto marks must be written out, and a quoted cell can't begin with a comma or a line break"
 
 test "ditto marks are refused, and don't swallow a find or a context" with scenarios {
-  with_wall("A\nB\n", () => {
+  with_wall(["A", "B"], () => {
     finds = ["deposit,object,earliest,note", "B,coin,43,sieved", `B,jug,50,"`, `B,penny,1200,"`]
-    write_file("finds", "{finds.join("\n")}\n")
+    write_lines("finds", finds)
     expect run_command("wall finds") == refused(1, "finds: line 3: {ditto_complaint}")
 
     sheet = [
@@ -857,7 +837,7 @@ test "ditto marks are refused, and don't swallow a find or a context" with scena
       `3,layer,,1,",north`,
     ]
 
-    write_file("sheet", "{sheet.join("\n")}\n")
+    write_lines("sheet", sheet)
     expect run_command("wall --contexts sheet") == refused(1, "sheet: line 3: {ditto_complaint}")
   })
 }
@@ -871,8 +851,8 @@ test "other quoted cells are read, also over several lines" with scenarios {
     `A,penny,1200,""`,
   ]
 
-  with_wall("A\nB\n", () => {
-    write_file("finds", "{finds.join("\n")}\n")
+  with_wall(["A", "B"], () => {
+    write_lines("finds", finds)
     expect run_command("wall finds") == printed([
       "Unit  Not before  Because of           Directly after",
       "A     AD 1200     penny in A           B",
@@ -882,7 +862,7 @@ test "other quoted cells are read, also over several lines" with scenarios {
 }
 
 test "a blank row above a header is skipped, and counts as a line" with scenarios {
-  with_wall("A\nB\n", () => {
+  with_wall(["A", "B"], () => {
     write_file("finds", ",,\n \ndeposit,object,earliest\nB,coin,43\n")
     write_file("sheet", ",,,\ncontext,type,drawn,after\n101,layer,A,\n")
     expect run_command("wall finds --contexts sheet") == printed([
@@ -901,22 +881,20 @@ test "a blank row above a header is skipped, and counts as a line" with scenario
 }
 
 test "a floor may break off at a stone, just above an older pit's side" with scenarios {
-  floor_and_pit = each(
+  [floor, older_pit, older_floor] = each(
     [`C[_2_.2_]CC`, `CCCCC[F]CCC`, `CCCCC[1]CCC`],
     [`C[_2._2_]CC`, `CCCCC[F]CCC`, `CCCCC[1]CCC`],
     [`C[_2._2_]CC`, `CC[F]CCCCCC`, `CC[1]CCCCCC`],
   )
 
-  with_wall("AAAAAAAAAAA\nC[GGGGGG]CC\n{floor_and_pit.join("\n")}\n", () => {
-    write_file("finds", coin_and_flint)
-    expect run_command("wall finds") == printed([
-      "Unit   Not before  Because of  Directly after",
-      "A      AD 1200     coin in C   G",
-      "G      AD 1200     coin in C   pit 2",
-      "pit 2  AD 1200     coin in C   F",
-      "F      AD 1200     coin in C   pit 1",
-      "pit 1  AD 1200     coin in C   C",
-      "C      AD 1200     coin in C   -",
-    ])
-  })
+  rows = [`AAAAAAAAAAA`, `C[GGGGGG]CC`, floor, older_pit, older_floor]
+  expect_dated_table(rows, coin_and_flint, [
+    "Unit   Not before  Because of  Directly after",
+    "A      AD 1200     coin in C   G",
+    "G      AD 1200     coin in C   pit 2",
+    "pit 2  AD 1200     coin in C   F",
+    "F      AD 1200     coin in C   pit 1",
+    "pit 1  AD 1200     coin in C   C",
+    "C      AD 1200     coin in C   -",
+  ])
 }
