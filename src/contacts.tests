@@ -49,7 +49,7 @@ test "a one-sided pit's fill runs to the row's end, and gets no order from sitti
   expect links_in_rows([`HGF]AB`, `...1`]) == "F>pit 1, G>pit 1, H>pit 1, pit 1>A"
 }
 
-test "a space, a dot, a mark or a digit stops it" {
+test "a space, a dot, a mark or a digit ends a one-sided pit's fill" {
   expect links_in_rows([each(`[FG H`, `[FG.H`), `1`]) == "F>pit 1, G>pit 1"
   expect links_in_rows([`[FG_2H`, `1`]) == "F>pit 1, G>pit 1"
   expect links_in_rows([`...[]`, `[FG2H`, `1`]) == "F>pit 1, G>pit 1"
@@ -77,7 +77,7 @@ test "the ground between two pits, or under a hump, isn't fill" {
   expect links_in_rows([`[FF___FF]`, `[1/AAA\_]`]) == "F>pit 1, pit 1>A"
 }
 
-test "nor is the ground under two humps that later pits have each taken a side from" {
+test "the ground under two humps isn't fill, even if later pits have taken a side from each" {
   expect links_in_rows([`[F[G]B[F]C[H]F]`, `[1[2]B[1]C[3]1]`])
     == "F>pit 1, G>pit 2, H>pit 3, pit 1>B, pit 1>C, pit 2>B, pit 2>F, pit 3>C, pit 3>F"
   expect links_in_rows([`[F[G]B.[F].C[H]F]`, `[1[2]B.[1].C[3]1]`])

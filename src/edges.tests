@@ -53,7 +53,7 @@ test "a numbered floor that breaks off is apart from a side that has its own num
   expect traced([`[1.[F]`, `  [_2]`]) == ["11.2.2", "..2222"]
 }
 
-test "any other floor that ends above a side is its ledge" {
+test "a floor is a ledge of the side below it, unless it breaks off and each has its own number" {
   expect traced([`[2..]`, each(`  [_]`, `  [2]`)]) == ["22..2", "..222"]
   expect traced([`[_.2]`, `  [1 `]) == ["11.22", "..11."]
   expect refusal([`[2FF]`, `  [1]`])

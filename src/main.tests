@@ -261,7 +261,7 @@ test "a pit that shows only its right side is earlier than its fill" with scenar
   )
 }
 
-test "so is a pit whose far side a later pit has cut away" with scenarios {
+test "a pit whose far side a later pit has cut away is earlier than its fill" with scenarios {
   expect_table(
     [`AAAAAAAAAAAA`, `B[FFFFF[G]BB`, `C[FFHHH[G]CC`, `C1.....[2]CC`],
     [
@@ -278,7 +278,7 @@ test "so is a pit whose far side a later pit has cut away" with scenarios {
   )
 }
 
-test "so is a pit in a corner, which shows one side in each of two walls" with scenarios {
+test "a pit that shows one side in each of two walls is earlier than its fill" with scenarios {
   rows = [
     `# North wall`,
     `AAAAAAAA`,
@@ -368,7 +368,7 @@ test "the table for a wall with pits matches the model" (
   expect_site_as_modeled(seed, style, finds)
 }
 
-test "so it does with finds scattered through the whole site" with scenarios {
+test "the table for a site with finds scattered all through it matches the model" with scenarios {
   seed = u64(each(0..100))
   var rng = random.new(seed)
   centuries: List<Century> = [-3, -2, -1, 1, 2, 3]
@@ -464,7 +464,7 @@ test "a letter can't be joined to the one that it lies on" with scenarios {
   )
 }
 
-test "nor a pit to one that it was dug into" with scenarios {
+test "a pit can't be joined to one that it was dug into" with scenarios {
   expect_loop(
     [`A.[F].A`, `A.[2].A`, `A[_1_]A`],
     ["09,cut,1 2,"],
@@ -714,7 +714,7 @@ test "--no-cuts shows a dash where no deposit is beneath a cut" with scenarios {
   })
 }
 
-test "a cut that's left out doesn't widen a column" with scenarios {
+test "a cut that --no-cuts leaves out doesn't widen a column" with scenarios {
   with_sheet(one_pit, ["120045,cut,1,", "120044,fill,F,"], () => {
     expect run_command("wall --contexts sheet --no-cuts") == printed([
       "Unit    Directly after",
@@ -727,7 +727,7 @@ test "a cut that's left out doesn't widen a column" with scenarios {
 }
 
 // F is directly after pit 1 and H. The pit leads to B, but so does H.
-test "looking through a cut gives no redundant link" with scenarios {
+test "--no-cuts gives no redundant link where it looks through a cut" with scenarios {
   with_wall(["B[F]B", "B[1]B", "", "F", "H", "B"], () => {
     expect run_command("wall --no-cuts")
       == printed(["Unit  Directly after", "F     H", "H     B", "B     -"])
@@ -790,7 +790,7 @@ test "a number that's all that's left of a floor doesn't take a later pit's side
   })
 }
 
-test "with a _ beside that number, the pit is earlier than its fill" with scenarios {
+test "a pit with only a _ and a number left of its floor is earlier than its fill" with scenarios {
   rows = [`AAAAAAAAAA`, `FF\GGGGG/C`, `_12\GGG/CC`, `CCCC\3/CCC`]
   expect_dated_table(rows, coin_and_flint, [
     "Unit    Not before  Because of  Directly after",
@@ -842,7 +842,7 @@ test "ditto marks are refused, and don't swallow a find or a context" with scena
   })
 }
 
-test "other quoted cells are read, also over several lines" with scenarios {
+test "a quoted cell that isn't a ditto mark is read, also over several lines" with scenarios {
   finds = [
     "deposit,object,earliest,note",
     `B,"nail, 6"", bent",43,"marked ""x""`,

@@ -186,7 +186,10 @@ test "any wall of layers matches the model" (columns: Columns, finds: List<(u8, 
 }
 
 // Most walls that are drawn at random contradict themselves, and these never do.
-test "so does an orderly one" (columns: Columns, finds: List<(u8, Century)>) {
+test "a wall whose layers are in order matches the model" (
+  columns: Columns,
+  finds: List<(u8, Century)>,
+) {
   var orderly = copy columns
   for edit column in orderly { column.sort() }
   expect_as_modeled(orderly, finds)

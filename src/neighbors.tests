@@ -101,7 +101,7 @@ test "a pointed cut is read if it stands clear, and never takes its neighbor's n
   slide_past(each(pointed_cuts), each(pointed_cuts + other_cuts))
 }
 
-test "so is a numbered cut that has no point" {
+test "a cut with no point is read if it stands clear, and never takes its neighbor's number" {
   set_time_limit(120s)
   slide_past(each(other_cuts), each(pointed_cuts + other_cuts))
 }

@@ -1,4 +1,4 @@
-// Makes up a sheet of contexts for a modeled wall, and says from the ticket's words what follows.
+// Makes up a sheet of contexts for a modeled wall, and says what follows by the README's rules.
 import random
 import ./model { Century, Model, digits_of, name_of }
 import ./stratigraphy { Context, Link, Unit }
