@@ -60,6 +60,11 @@ test "a floor is a ledge of the side below it, unless it breaks off and each has
     == "line 2, column 4: pit 1's edge runs into pit 2's, so leave a gap in the older one"
 }
 
+// This is a limit that the README gives. The side may really be pit 1's.
+test "an unnumbered side below a ledge and a stone goes to another pit whose edge it touches" {
+  expect traced([`\1.F`, `  [F`, `   \2/`]) == ["11..", "..2.", "...222"]
+}
+
 test "a side with no number, under two pits' broken floors, is refused" {
   expect refusal([`[2...3]`, `  [_]  `])
     == "line 1, column 6: pit 3's edge runs into pit 2's, so leave a gap in the older one"

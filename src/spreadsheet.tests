@@ -74,6 +74,11 @@ test "a ditto mark is refused in the header too" {
     == ["line 1: ditto marks must be written out"]
 }
 
+// This is a limit that the README gives.
+test "a ditto mark with words after it opens a quoted cell, which a later bare one closes" {
+  expect reading("first,last\na,\" but burnt\nb,x\nc,\"\n") == ["line 2: a| but burnt\nb,x\nc,"]
+}
+
 test "a mistake above a ditto mark is reported first" {
   expect reading("first,last\na\nb,\"\n")
     == ["line 2: a row has a different number of cells than the header"]

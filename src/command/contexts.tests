@@ -31,6 +31,13 @@ test "a context may have the number of a pit that the sheet doesn't list" with s
   })
 }
 
+test "a sheet may list a pit whose number runs on under another's side" with scenarios {
+  with_sheet([`.[F]\GGG/`, `12.12\3/`], ["1,cut,12,2", "2,fill,G,"], () => {
+    expect run_command("wall --contexts=sheet")
+      == printed(["Unit   Directly after", "F      cut 1", "cut 1  2", "2      pit 3", "pit 3  -"])
+  })
+}
+
 test "a context that's listed twice is refused at the repeat" with scenarios {
   with_sheet(["AAAA", "BBCC"], ["1,layer,B,", "2,layer,C,", "01,layer,A,"], () => {
     expect run_command("wall --contexts sheet")

@@ -18,6 +18,28 @@ test "dates are carried up through a pit, but not to the deposit beside" with sc
   ])
 }
 
+test "of finds that tie, a unit's own is named, and the first that's listed" with scenarios {
+  rows = ["\u{feff}λλ\r", "aa\r", "AA\r", "éé\r", ""]
+  finds = ["é,pin,1 BCE", "A,coin,43 CE", `a,"rim,   burnt",AD 43`, "a,jug,43", "λ,flint,3000 bc"]
+  expect_dated_table(rows, finds, [
+    "Unit  Not before  Because of       Directly after",
+    "λ     AD 43       rim, burnt in a  a",
+    "a     AD 43       rim, burnt in a  A",
+    "A     AD 43       coin in A        é",
+    "é     1 BC        pin in é         -",
+  ])
+}
+
+test "a tie between two older deposits goes to the contact that's drawn first" with scenarios {
+  finds = ["C,pin,43", "B,coin,43"]
+  expect_dated_table(["AAAA", "BBCC"], finds, [
+    "Unit  Not before  Because of  Directly after",
+    "A     AD 43       coin in B   B, C",
+    "B     AD 43       coin in B   -",
+    "C     AD 43       pin in C    -",
+  ])
+}
+
 test "an object's name is printed on one line, however it was typed" with scenarios {
   space = each("\n", "\r\n", "\t", " \n ")
   finds = ["A,\"rim,{space}burnt\",43"]
@@ -32,6 +54,13 @@ test "a find that can't be placed is refused, and nothing is printed" with scena
     write_finds(["A,coin,43", "Q,pin,43"])
     expect run_command("wall finds") == refused(1, `finds: line 3: the drawing has no deposit "Q"`)
     expect run_command("wall lost") == refused(2, "lost: no such file or folder")
+  })
+}
+
+test "a find under 01 isn't taken to be in pit 1" with scenarios {
+  with_wall(["A[F]A", "A[1]A"], () => {
+    write_finds(["01,coin,43"])
+    expect run_command("wall finds") == refused(1, `finds: line 2: the drawing has no deposit "01"`)
   })
 }
 

@@ -133,3 +133,53 @@ test "a floor may break off at a stone, just above an older pit's side" with sce
     "C      AD 1200     coin in C   -",
   ])
 }
+
+test "a pit may have ledges and a hump, and a list with no finds gives no dates" with scenarios {
+  rows = [
+    `AAAAAAAAAAAAAAA`,
+    `B\_FFFFFFFFF_/B`,
+    `BBB[FFFFFFF]BBB`,
+    `CC[GGGG_GGGG]CC`,
+    `CC[__1/C\___]CC`,
+  ]
+  expect_dated_table(
+    rows,
+    [],
+    [
+      "Unit   Directly after",
+      "A      F",
+      "F      G",
+      "G      pit 1",
+      "pit 1  B",
+      "B      C",
+      "C      -",
+    ],
+  )
+}
+
+test "a thin stake-hole runs down to its point, whose number may begin with 0" with scenarios {
+  rows = [`AAAAA`, `B[F]B`, `CC[]C`, `CC[]C`, `DD\/D`, `DD06D`]
+  expect_table(rows, [
+    "Unit   Directly after",
+    "A      F",
+    "F      pit 6",
+    "pit 6  B",
+    "B      C",
+    "C      D",
+    "D      -",
+  ])
+}
+
+test "two numbers on one edge are reported before an earlier edge that has none" with scenarios {
+  complaint = "pit 1's edge runs into pit 2's, so leave a gap in the older one"
+  with_wall([`A\_/A`, `AAAAA`, `[2FF]`, `..[1]`], () => {
+    expect run_command("wall") == refused(1, "wall: line 4, column 4: {complaint}")
+  })
+}
+
+test "a number that's under two pointed cuts is refused" with scenarios {
+  complaint = "this number is under both a pointed cut and another edge, so give each its own"
+  with_wall([`AAAAAA`, `B\/\/B`, `BB12BB`], () => {
+    expect run_command("wall") == refused(1, "wall: line 3, column 3: {complaint}")
+  })
+}
