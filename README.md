@@ -1,13 +1,20 @@
 # Trench Wall Layer Reader
 
-`trench` reads a character drawing of an excavation wall, and prints the order of its layers and
-pits without redundant links. Given a list of finds, it also prints the earliest date of each.
-Given the site's sheet of contexts, it uses the dig's own numbers and the order that was seen in plan.
+`trench` is a command for archaeologists. It reads a character drawing of an excavation wall, works out
+which layers and pits are later than which, and prints that order without redundant links. Given a list of
+finds, it also prints the earliest date of each. Given the site's sheet of contexts, it uses the dig's own
+numbers and the order that was seen in plan.
+
+It refuses most drawings that are unclear, and says where the trouble is. Before you rely on a table, read
+[Ways to get a wrong table with no warning](#ways-to-get-a-wrong-table-with-no-warning).
+
+## Running it
+From the top of this project, build the program and run it on a drawing and a list of finds:
 
     stet build
     tmp/main examples/north-wall.txt examples/finds.csv
 
-The list of finds is optional, and `-` reads the drawing from standard input. The example's two files are
+In the drawing, each letter is a deposit of soil, and each numbered line of marks is the edge of a pit:
 
 ```
 # Trench 4, north wall
@@ -18,6 +25,9 @@ DDDDD\__1__[JJJJJJJ]DDDDDDDDDDDD
 EEEEEEEEEEE\___2___/EEEEEEEEEEEE
 EEEEEEEEEEEEEEEEEEEEEEEEEEEEEEEE
 ```
+
+The list says which deposit held each find, and the earliest year that it could be from:
+
 ```
 deposit,object,earliest
 D,bronze pin,300 BC
@@ -28,7 +38,7 @@ C,belt buckle,600
 A,clay pipe,1610
 ```
 
-and it prints
+The program prints a row for each *unit*, which is a deposit or a pit:
 
 ```
 Unit   Not before  Because of             Directly after
@@ -49,8 +59,9 @@ Each unit is listed above all that are older, but only the last column says what
 sit side by side, so they have no order, and C's buckle doesn't date B. The flint in J is older than
 the coin below it, so the coin dates J.
 
-It exits with 1 for a mistake in any file, with 2 for a wrong command line or a file that can't be
-read, and with 3 if output was lost.
+The list of finds is optional, and `-` reads the drawing from standard input. The program exits with 1
+for a mistake in any file, with 2 for a wrong command line or a file that can't be read, and with 3 if
+output was lost.
 
 ## Drawing a wall
 - Each letter is one deposit, wherever it appears. `a` and `A` differ, and if 52 aren't enough, any
@@ -82,11 +93,10 @@ A pit's edge is a line of these marks. Whatever is between its two sides is its 
   its right. It then belongs to that floor alone, even if a point or a side stands over it.
 - A side moves by at most one column from row to row. For a gentler slope, use ledges.
 - A floor may break off, as at a stone, just above another pit's side. They're separate edges if that piece
-  of floor has its number in it, and the side has its own further down. A floor with no number, or with
-  soil beside its end, is read as that side's ledge. So `[2FF]` over `..[1]` is one edge with two numbers,
-  and is refused.
-- Below a numbered ledge with a stone beside it, an unnumbered side that touches another pit's edge or
-  number is read as that pit's. Number the side.
+  of floor has its number in it, and the side has its own further down. A floor with no number is read as
+  that side's ledge.
+- A floor that ends in soil doesn't break off. So `[2FF]` over `..[1]` is one edge with two numbers, and
+  is refused.
 - If two left sides or two right sides touch, it's unclear which goes on, and the drawing is refused.
   Put a `.` in place of the older pit's mark there.
 
@@ -132,22 +142,10 @@ CCC[FFFHHH
 CCC1......
 ```
 
-If that makes a contradiction, as `B[FFB` does, the wall is refused. The rule has limits. This soil is
-ordered only by what it touches, so it may get no date from the ground that the pit cuts:
-- Soil in a row that shows one side, if the pit shows both hands anywhere in that wall, as it does
-  where one rim is lower than the other.
-- Soil in the row of numbers, as J is in `3JJJ3`.
-- Soil beyond a stone, a ledge or a later pit, as H is in `[FF.HH`, `\_FFHH` and `[FF[G]HH`.
+If that makes a contradiction, as `B[FFB` does, the wall is refused.
 
-### Other limits
-- The layer over a thin `[]` stake-hole isn't put after it. Draw the hole's top row with some fill, as
-  `[F]`, or give the order under `after` in a sheet.
-- Two pits' numbers with no column between them are read as one number, so `1` and `2` under `][` make
-  one pit 12. Leave a column between them, as with `1.2` under `].[`.
-- A title or key without `# ` is read as soil. Begin each of its lines with `# `.
-- A hump's unnumbered flat top goes a row above its sides, as below, so `/_\` is refused.
-- A hump's sides count as its pit's, so a pit with a whole hump is never one-sided. If that leaves some
-  fill with no order from its pit, give the order in a sheet.
+### A hump in a pit's floor
+A hump's unnumbered flat top goes a row above its sides, so `/_\` is refused. Draw it like this:
 
 ```
 B[FFF_FFF]B
@@ -162,8 +160,7 @@ Blank rows are skipped, here and in the sheet, above the header too. They count 
 
 Ditto marks (`"`) must be written out, here and in the sheet, since CSV reads all from one to the next as
 one cell. So in any column, a quoted cell can't begin with a comma or a line break, even after spaces. One
-that does is refused, with its line. Any other quoted cell is read, also over several lines. So a ditto
-mark with words after it opens a quoted cell, and a later bare one can swallow the rows between with no warning.
+that does is refused, with its line. Any other quoted cell is read, also over several lines.
 
 ## Listing contexts
 `--contexts SHEET` reads the site's sheet, with or without a list of finds. It's CSV too, with a row for
@@ -178,7 +175,7 @@ these four are ignored.
 | `after` | The contexts that this one is later than, parted by spaces, or nothing. They may be on any row. |
 
 A find's `deposit` may then be a letter or a context's number. A bare number never means a pit in the
-drawing, and a find in a cut or in an unlisted context is refused. With the wall above,
+drawing, and a find in a cut or in an unlisted context is refused. With the first example's wall,
 
     tmp/main examples/north-wall.txt examples/context-finds.csv --contexts examples/contexts.csv
 
@@ -256,12 +253,44 @@ beneath it, to the deposits that came before, so J is now directly after F. Ther
 link: a deposit isn't named twice in a cell, or beside one that's later than it. Whatever is refused
 without the option is refused with it, in the same words.
 
+## Ways to get a wrong table with no warning
+In each of these cases the program prints a table and exits with 0.
+
+**An order can be missed, so that a date is too early.** Give the missing order under `after` in a sheet.
+- Some fill is ordered only by what it touches, so it may get no date from the ground that its pit cuts.
+  - That's so in a row that shows one side of the pit, if the pit shows both hands anywhere in that wall.
+    It does where one rim is lower than the other, or where it has a whole hump, whose sides count as its own.
+  - It's so in the row of numbers, as for J in `3JJJ3`.
+  - In a one-sided pit, it's so beyond a stone, a ledge or a later pit, as for H in `[FF.HH`, `\_FFHH`
+    and `[FF[G]HH`.
+- The layer over a thin `[]` stake-hole isn't put after it, unless the hole's top row is drawn with some
+  fill, as `[F]`.
+
+**Old ground can be taken for fill, so that its date is too late.**
+- The ground under a hump is read as fill if its row shows both of the pit's sides and neither of the
+  hump's. Stones may hide those, or later pits may have cut them away, as around B in `[F[G]B[H]F]`. If the
+  hump's top is drawn, the wall is refused as a contradiction instead.
+
+**An edge can be given to the wrong pit.**
+- A piece of edge that's left without its number isn't always refused. It joins another pit's edge wherever
+  the two look like one line, as with `\` directly over `[`, or a side just below the end of a floor. It can
+  also take a neighbor's long number that runs on under it. Number each piece.
+- Below a numbered ledge with a stone beside it, an unnumbered side that touches another pit's edge or
+  number is read as that pit's. Number the side.
+- Two pits' numbers with no column between them are read as one number, so `1` and `2` under `][` make
+  one pit 12. Leave a column between them, as with `1.2` under `].[`.
+
+**Deposits can be made up, and finds or contexts can be lost.**
+- A title or key without `# ` is read as soil. Begin each of its lines with `# `.
+- A ditto mark with words after it, as in `" but burnt`, opens a quoted cell. A later bare one can close
+  that, and swallow the rows between. Write each ditto mark out.
+
 ## What's proved, and what's tested
 The proofs take it as given that the files were read rightly, and that each edge mark was traced to the
 right pit. They stop before the table is printed, and they don't rule out a crash. A *contact* below is
 one piece of evidence in the drawing that one unit is later than another.
 
-Proved of the drawing:
+These rules are proved of the drawing:
 - No contact passes through a comment.
 - Two deposits have a contact just when one lies on the other, and the upper is the later. Sitting
   side by side gives no order.
@@ -272,12 +301,10 @@ Proved of the drawing:
 - If a pit is one-sided in a wall, the soil that runs unbroken into it from a side mark is later than it.
 - There are no other contacts, except between two edges that touch.
 
-That's less than "a pit is earlier than all its fill, and later than all it cuts". Some fill gets no order
-from its pit, as [A pit with one side](#a-pit-with-one-side) lists, so its date may be too early. And the old
-ground under a hump in a pit's floor is taken for fill if its row shows both of the pit's sides and neither
-of the hump's, so its date may be too late. Neither gives a warning.
+That's less than "a pit is earlier than all its fill, and later than all it cuts". The section above says
+where the program falls short of that.
 
-Proved of the sequence and its dates:
+These are proved of the sequence and its dates:
 - The sequence has just the order that follows from the contacts. One unit is directly after another
   just when it's the later and no unit comes between them.
 - A wall is refused as a contradiction just when its contacts make some unit later than itself.
@@ -295,21 +322,23 @@ The sorting isn't proved, so it's checked on every run: each unit is listed once
 directly after, and a contradiction that's reported is a real loop. The proofs about the sequence rest
 on those checks, which stop the program if they fail.
 
-Only tested:
-- Reading the options and the three files, including a repeated option, ditto marks, blank rows, years BC
-  and AD, and which lines are comments.
-- Which pit a mark belongs to, and the order of two edges that touch each other.
-- Which context a letter or pit is part of, and which unit a find is in.
-- That the command hands each step's answer to the next, and that `--no-cuts` changes no refusal.
-- Printing the table, which find is named in a tie, and that no name is repeated under `Directly after`.
-- The wording of refusals, with the places and joins that they give.
+The rest is only tested:
+- Tests cover reading the options and the three files, including a repeated option, ditto marks, blank rows,
+  years BC and AD, and which lines are comments.
+- They cover which pit a mark belongs to, and the order of two edges that touch each other.
+- They cover which context a letter or pit is part of, and which unit a find is in.
+- They check that the command hands each step's answer to the next, and that `--no-cuts` changes no refusal.
+- They check the printed table, which find is named in a tie, and that no name is repeated under
+  `Directly after`.
+- They check the wording of refusals, with the places and joins that those give.
 
-How it's tested:
+Besides examples that were written by hand, the tests make up their own:
 - Thousands of made-up sites, whose true history is known, are checked for every mark's pit, for any
   link that's made up, and for any that's missed although the rules above give it. Their pits end in a
   floor, in a point or at the bottom of the dig, their layers and fills lie side by side, and stones
   hide parts of their floors. Their numbers run on under other pits' sides, or take up all that's left of
-  a floor. Each has to be read unless two edges look like one line or a number is in doubt. None has a hump.
+  a floor. Each has to be read unless two edges look like one line or a number is in doubt. None has a hump,
+  or the ledge and stone that can give a side to the wrong pit.
 - The whole table, with its dates, is compared with a slow model, on walls of layers and on such sites.
 - Hundreds of made-up sheets are compared with it too, with finds under letters and numbers. Where one is
   refused, each step has to be true and lead on to the next. A sheet with only a header has to change no table.
@@ -317,6 +346,3 @@ How it's tested:
 - Cuts of each ending are tried in every position beside a few others.
 - Made-up CSV, with quoted cells, ditto marks and blank rows, has to give every row with its line, or be
   refused at the first ditto mark.
-
-A piece of edge that's left without its number isn't always refused. If it touches another pit's edge
-or number, it can be read as that pit's. NOTES.md says when.
