@@ -51,7 +51,6 @@ fn Order.indirectly_below(self, unit: Size, kept: [List<Size>]) -> List<Bool> {
 
     prove (is_direct[middle] or is_indirect[middle]) == @is_after(unit, middle) by {
       between_by_last_link(self, kept, unit, middle)
-      prove is_indirect[middle] == @has_between(unit, middle)
       prove is_direct[middle] == @below[unit].has(middle)
     }
 
@@ -77,8 +76,9 @@ pub fn Order.without_redundant_links(self) -> Order {
 
   var below = List<List<Size>>()
   for unit in 0..@below.size {
-    // The older units are done, so the sweep can rely on the links that they've kept.
     invariant below.size == unit
+
+    // The older units are done, so the sweep can rely on the links that they've kept.
     invariant every done in 0..unit { keeps_needed_links(self, done, below[done]) }
 
     is_implied = @indirectly_below(unit, below)
