@@ -52,8 +52,8 @@ pub fn EdgeError.message(self) -> Text {
 
 // Returns each cell of an edge. A number in a floor counts as floor, and any other is left out.
 //
-// No stage changes what an earlier one found. The first refusal is the one that's reported, so
-// moving a check, here or within a stage, changes what a user is told.
+// A line can only be given to a pit once it's whole, since its number may be anywhere along it. The
+// first refusal is the one that's reported, so moving any check changes what a user is told.
 pub fn trace_edges(wall: Drawing) -> Map<Spot, Edge> {
   marks = Marks.of(wall)
   var lines = Lines.of(marks)
