@@ -301,8 +301,8 @@ These rules are proved of the drawing:
 - If a pit is one-sided in a wall, the soil that runs unbroken into it from a side mark is later than it.
 - There are no other contacts, except between two edges that touch.
 
-That's less than "a pit is earlier than all its fill, and later than all it cuts". The section above says
-where the program falls short of that.
+That's less than "a pit is earlier than all its fill, and later than all it cuts". The gaps are among the
+[ways to get a wrong table](#ways-to-get-a-wrong-table-with-no-warning).
 
 These are proved of the sequence and its dates:
 - The sequence has just the order that follows from the contacts. One unit is directly after another
